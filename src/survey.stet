@@ -1,0 +1,100 @@
+// A survey's marks and benchmarks, and every section that was observed between them.
+import decimal
+import idmap { Groups, Id, IdMap, NamedIdMap }
+
+// Meters, to a tenth of a millimeter.
+pub type Meters = Decimal(4)
+
+// A height or a height difference. Nothing on Earth comes near these bounds, which keep every sum
+// exact.
+pub type Height = Meters where -100_000 <= it <= 100_000
+
+pub type Kilometers = Decimal(6)
+pub type Length = Kilometers where it > 0
+
+// A benchmark is a mark that has a fixed height.
+pub data Mark { fixed_height: Height? = none }
+
+// A tag is none if it wasn't recorded.
+pub data Tags { epoch: decimal.Unbounded? = none, instrument: Text? = none, observer: Text? = none }
+
+// `difference` is the height of the section's end minus the height of its start.
+pub data Section { difference: Height, length: Length, tags: Tags = Tags {} }
+
+pub type Refusal =
+  | repeated_mark(Text)
+  | repeated_benchmark(Text)
+  | repeated_section(Text)
+  | unknown_mark(Text)
+  | same_ends(Text)
+
+Refusal is Shown {
+  fn text(self) -> Text {
+    match self {
+      :repeated_mark(name) => "the mark {name} is listed twice"
+      :repeated_benchmark(name) => "the benchmark {name} is listed twice"
+      :repeated_section(name) => "the section {name} is listed twice"
+      :unknown_mark(name) => "there's no mark called {name}"
+      :same_ends(name) => "the section starts and ends at {name}"
+    }
+  }
+}
+
+// Nothing is ever removed, so a mark's or a section's position is the order in which it was added.
+pub type Survey {
+  pub readonly marks: NamedIdMap<Text, Mark> = NamedIdMap.new(),
+  pub readonly sections: NamedIdMap<Text, Section> = NamedIdMap.new(),
+  starts: Groups<Mark, Section> = Groups.new(),
+  ends: Groups<Mark, Section> = Groups.new(),
+}
+  // No section refers to a mark that doesn't exist.
+  claim @starts.joins(@marks.by_id, @sections.by_id)
+  claim @ends.joins(@marks.by_id, @sections.by_id)
+
+  // Every section has both of its ends.
+  claim every id: Id<Section> {
+    if @sections.has(id) {
+      @starts.owner_of(id) is not none and @ends.owner_of(id) is not none
+    }
+  }
+
+pub fn Survey.new() -> Survey { Survey {} }
+
+pub fn Survey.add_mark(edit self, name: Str) {
+  _ = @marks.add(name, Mark {}) else fail Refusal.repeated_mark(name)
+}
+
+pub fn Survey.add_benchmark(edit self, name: Str, height: Height) {
+  edit mark = @marks.at(@find_mark(name))
+  if mark.fixed_height is not none { fail Refusal.repeated_benchmark(name) }
+  mark.fixed_height = height
+}
+
+pub fn Survey.add_section(edit self, name: Str, from: Str, to: Str, take section: Section) {
+  start = @find_mark(from)
+  end = @find_mark(to)
+  if start == end { fail Refusal.same_ends(from) }
+  id = @sections.add(name, section) else fail Refusal.repeated_section(name)
+  @starts.put(start, id)
+  @ends.put(end, id)
+}
+
+fn Survey.find_mark(self, name: Str) -> Id<Mark> {
+  @marks.find(name) else fail Refusal.unknown_mark(name)
+}
+
+pub fn Survey.mark_name(self, mark: Size) -> Str { @marks.name_of(@marks.by_id.id_at(mark)) }
+
+pub fn Survey.section_name(self, section: Size) -> Str {
+  @sections.name_of(@sections.by_id.id_at(section))
+}
+
+// Returns the positions of the marks at which a section starts and ends.
+pub fn Survey.ends_of(self, section: Size) -> (Size, Size) {
+  claim result.0 < @marks.by_id.size() and result.1 < @marks.by_id.size()
+
+  id = @sections.by_id.id_at(section)
+  start = @starts.owner_of(id) else panic("add_section links every section to its start")
+  end = @ends.owner_of(id) else panic("add_section links every section to its end")
+  (@marks.by_id.position_of(start), @marks.by_id.position_of(end))
+}
