@@ -1,0 +1,74 @@
+// Reads the survey's three CSV files.
+import csv
+import decimal
+import ./survey { Height, Length, Section, Survey, Tags }
+
+// A control character can't be shown, so two such names could look alike in the report.
+type Name = Text
+  where not it.is_empty(), "can't be blank",
+    not it.char_list().any(c => c.is_unsafe_to_print()), "can't have a control character"
+
+type Epoch = Text where decimal.Unbounded.read(it) is not none, "must be a number, such as 2019.5"
+
+data MarkRow { mark: Name }
+data BenchmarkRow { mark: Name, height_m: Height }
+
+data SectionRow {
+  section: Name,
+  from: Name,
+  to: Name,
+  difference_m: Height,
+  length_km: Length,
+  epoch: Epoch?,
+  instrument: Name?,
+  observer: Name?,
+}
+
+MarkRow is csv.Csv
+BenchmarkRow is csv.Csv
+SectionRow is csv.Csv
+
+// The message says what's wrong with a file, and on which line.
+pub data BadInput { message: Text }
+
+pub fn add_marks(edit survey: Survey, text: Str) {
+  each_row<MarkRow>(text, row => survey.add_mark(row.mark))
+}
+
+pub fn add_benchmarks(edit survey: Survey, text: Str) {
+  each_row<BenchmarkRow>(text, row => survey.add_benchmark(row.mark, row.height_m))
+}
+
+pub fn add_sections(edit survey: Survey, text: Str) {
+  each_row<SectionRow>(text, row => {
+    epoch = if row.epoch is some(year) { decimal.Unbounded.read(year) } else { none }
+    tags = Tags { epoch, instrument: row.instrument, observer: row.observer }
+    section = Section { difference: row.difference_m, length: row.length_km, tags }
+    survey.add_section(row.section, row.from, row.to, section)
+  })
+}
+
+fn each_row<Row: csv.Csv + Owned>(text: Str, add: fn(Row) fails survey.Refusal) {
+  var reader = csv.named_reader(text, ',') catch e { fail BadInput { message: "{e}" } }
+
+  // Without this, a file that lacks its header would lose its only row in silence.
+  for column in csv.column_names<Row>() {
+    if not reader.names.any(name => name.trim() == column) {
+      fail BadInput { message: "the header has no column called {column}" }
+    }
+  }
+
+  {
+    while reader.next() {
+      add(reader.decode<Row>(csv.RecordOptions { trim_cells: true }))
+    }
+  } catch e {
+    message = match e {
+      survey.Refusal(refusal) => "{refusal}, on line {reader.line}"
+      csv.ParseError(problem) => "{problem}"
+      csv.RecordError(problem) => "{problem}"
+    }
+
+    fail BadInput { message }
+  }
+}

@@ -1,0 +1,55 @@
+const header = "section,from,to,difference_m,length_km,epoch,instrument,observer\n"
+
+fn two_marks() -> Survey {
+  var survey = Survey.new()
+  add_marks(edit survey, "mark\nA\nB\n")
+  survey
+}
+
+fn section_problem(rows: Str) -> Text {
+  var survey = two_marks()
+  add_sections(edit survey, header + rows) catch e { return e.message }
+  "accepted"
+}
+
+test "reads columns in any order, with spaces, extra columns and a byte-order mark" {
+  var survey = Survey.new()
+  add_marks(edit survey, "\u{feff}note, mark\r\nbolt, A\r\n\r\npin,\"B, north\"\r\n")
+  add_benchmarks(edit survey, "height_m,mark\n-12.5,A\n")
+  expect survey.mark_name(0) == "A" and survey.mark_name(1) == "B, north"
+  expect survey.marks.by_id.values.map(mark => mark.fixed_height) == [some(-12.5), none]
+}
+
+test "a blank tag wasn't recorded" {
+  var survey = two_marks()
+  add_sections(edit survey, header + "s,B,A,+1.2345,0.8,2019.5,DL-2,Kim\nt,A,B,-1,2,, ,\"\"\n")
+  tags = Tags { epoch: decimal.Unbounded.read("2019.5"), instrument: "DL-2", observer: "Kim" }
+  expect survey.sections.by_id.values
+    == [Section { difference: 1.2345, length: 0.8, tags }, Section { difference: -1, length: 2 }]
+  expect survey.ends_of(0) == (1, 0)
+}
+
+test "a file needs its header, even if it has no other rows" {
+  var survey = Survey.new()
+  expect add_marks(edit survey, each("", "A\n")) fails BadInput {
+    message: "the header has no column called mark",
+  }
+}
+
+test "a bad row is refused, with its line" {
+  expect section_problem("s,A,B,1,1,,,\nt,A,X,1,1,,,\n") == "there's no mark called X, on line 3"
+  expect section_problem("s,A,B,1.00005,1,,,\n")
+    == "difference_m: must be a number with at most 4 decimal places, on line 2"
+  expect section_problem("s,A,B,100000.0001,1,,,\n")
+    == "difference_m: must be -100000 to 100000, on line 2"
+  expect section_problem("s,A,B,,1,,,\n")
+    == "difference_m: is empty, but must be a number with at most 4 decimal places, on line 2"
+  expect section_problem("s,A,B,1,0,,,\n") == "length_km: must be more than 0, on line 2"
+  expect section_problem("s,A,B,1,1,spring,,\n")
+    == "epoch: must be a number, such as 2019.5, on line 2"
+  expect section_problem(" ,A,B,1,1,,,\n") == "section: can't be blank, on line 2"
+  expect section_problem("s\u{1b},A,B,1,1,,,\n")
+    == "section: can't have a control character, on line 2"
+  expect section_problem("s,A,B,1,1\n")
+    == "a row has a different number of cells than the header, on line 2"
+}

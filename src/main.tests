@@ -1,0 +1,44 @@
+// These tests run the real main on a simulated machine.
+import server/scenarios { CommandResult, run_command, write_file }
+
+const marks = "mark\nBM\nA\nB\nC\n"
+const benchmarks = "mark,height_m\nBM,100\n"
+const sections = """
+  section,from,to,difference_m,length_km,epoch,instrument,observer
+  s1,BM,A,1.0000,1,2019,DL-3,Kim
+  s2,A,BM,-1.0030,2,2020,DL-3,
+  s3,A,B,2.0000,1,2018,DL-3,Kim
+  s4,B,C,0.5000,1,2021,NA-1,Lee
+  s5,C,BM,-3.5000,1,2021,,Lee
+  """
+
+const arguments = "--marks m.csv --benchmarks b.csv --sections s.csv"
+
+fn with_tool(scene: fn()) {
+  files = [("m.csv", marks), ("b.csv", benchmarks), ("s.csv", sections)]
+  scenarios.run(main, autostart: false, files: files.map(x => (x.0, x.1.bytes)), scene)
+}
+
+test "reads the survey" with scenarios {
+  with_tool(() => {
+    expect run_command(arguments) == CommandResult { stdout: "4 marks, 5 sections\n" }
+  })
+}
+
+test "a mistake in a file exits with 1, and names the file and the line" with scenarios {
+  with_tool(() => {
+    write_file("b.csv", "mark,height_m\nBM,100\nZ,5\n")
+    expect run_command(arguments) == CommandResult {
+      exit_code: 1,
+      stderr: "adjust: b.csv: there's no mark called Z, on line 3\n",
+    }
+  })
+}
+
+test "a missing file or option exits with 2" with scenarios {
+  with_tool(() => {
+    expect run_command(arguments.replace("m.csv", "x.csv"))
+      == CommandResult { exit_code: 2, stderr: "adjust: x.csv: no such file or folder\n" }
+    expect run_command("--marks m.csv").exit_code == 2
+  })
+}
