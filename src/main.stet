@@ -2,7 +2,9 @@
 import cli
 import io
 import system
+import ./condition { Condition }
 import ./input
+import ./report
 import ./survey { Survey }
 
 // Adjusts the leveling sections that a saved condition chooses.
@@ -10,6 +12,7 @@ data Options {
   marks: cli.File,       // CSV with the column mark
   benchmarks: cli.File,  // CSV with the columns mark and height_m
   sections: cli.File,    // CSV with section, from, to, difference_m, length_km and the three tags
+  condition: cli.File,   // the saved condition, such as: epoch >= 2019 and instrument != 'DL-2'
 }
 
 Options is cli.Cli
@@ -18,6 +21,7 @@ data Failure { exit_code: u8, message: Text }
 
 const bad_input: u8 = 1
 const unreadable_file: u8 = 2
+const lost_output: u8 = 3
 
 // Passes a file's text to `parse`, and names the file in any failure.
 fn parse_file<T: Owned>(file: cli.File, parse: fn(Str) -> T fails input.BadInput) -> T {
@@ -40,7 +44,12 @@ fn read_survey(options: Options) -> Survey {
 
 fn run(options: Options) {
   survey = read_survey(options)
-  Console.print("{survey.marks.by_id.size()} marks, {survey.sections.by_id.size()} sections")
+  condition = parse_file(options.condition, text => Condition.parse(text))
+  verdicts = survey.sections.by_id.values.map(section => condition.judge(section.tags))
+  text = report.report(survey, condition, verdicts)
+  io.with_stdout(add => add(text)) catch e {
+    fail Failure { exit_code: lost_output, message: "the report is incomplete: {e.unquoted()}" }
+  }
 }
 
 fn main() -> u8 {

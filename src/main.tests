@@ -12,16 +12,35 @@ const sections = """
   s5,C,BM,-3.5000,1,2021,,Lee
   """
 
-const arguments = "--marks m.csv --benchmarks b.csv --sections s.csv"
+const recent = "epoch >= 2019\n  and instrument != 'DL-2'\n"
+const arguments = "--marks m.csv --benchmarks b.csv --sections s.csv --condition c.txt"
 
 fn with_tool(scene: fn()) {
-  files = [("m.csv", marks), ("b.csv", benchmarks), ("s.csv", sections)]
+  files = [("m.csv", marks), ("b.csv", benchmarks), ("s.csv", sections), ("c.txt", recent)]
   scenarios.run(main, autostart: false, files: files.map(x => (x.0, x.1.bytes)), scene)
 }
 
-test "reads the survey" with scenarios {
+const expected = """
+  Condition: epoch >= 2019 and instrument != 'DL-2'
+  Sections: 3 used, 1 excluded, 1 undecided
+
+  Undecided sections
+    section  from  to  epoch  instrument  observer
+    s5       C     BM  2021   (blank)     Lee
+
+  """
+
+test "prints the report" with scenarios {
   with_tool(() => {
-    expect run_command(arguments) == CommandResult { stdout: "4 marks, 5 sections\n" }
+    expect run_command(arguments) == CommandResult { stdout: expected }
+  })
+}
+
+test "a mistake in the condition exits with 1" with scenarios {
+  with_tool(() => {
+    write_file("c.txt", "epoch = '2019'")
+    stderr = "adjust: c.txt: can't compare epoch (a number) with text\n"
+    expect run_command(arguments) == CommandResult { exit_code: 1, stderr }
   })
 }
 

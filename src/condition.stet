@@ -1,0 +1,115 @@
+// The saved condition, which chooses sections by their tags.
+import filters { Comparison, Filter, Name, Operand, Value }
+import ./input { BadInput }
+import ./survey { Tags }
+
+pub type Verdict = used | excluded | undecided
+
+pub type Condition { pub readonly text: Text, filter: Filter }
+
+table Kind | noun: Str {
+  number   | "a number"
+  text     | "text"
+  truth    | "true or false"
+  date     | "a date"
+}
+
+table Tag    | kind: Kind {
+  epoch      | :number
+  instrument | :text
+  observer   | :text
+}
+
+pub fn Condition.parse(saved: Str) -> Condition {
+  text = saved.trim_prefix("\u{feff}").trim()
+  filter = filters.parse(text) catch e { fail BadInput { message: e.public_message() } }
+  Condition { text, filter: prepared(filter) }
+}
+
+pub fn Condition.judge(self, tags: Tags) -> Verdict {
+  claim (result is :used) == (@truth(tags) == true)
+  claim (result is :undecided) == (@truth(tags) is none)
+
+  match @truth(tags) {
+    some(true) => :used
+    some(false) => :excluded
+    none => :undecided
+  }
+}
+
+// Returns whether the condition is true of these tags. A tag that wasn't recorded is unknown, so
+// the result is none unless the condition's other parts settle it.
+pub fn Condition.truth(self, tags: Tags) -> Bool? {
+  @filter.evaluate(name => value_of(tags, name), (name, _) => is_recorded(tags, name))
+}
+
+fn value_of(tags: Tags, name: Name) -> Value? {
+  match try Tag.from_name(name.text) {
+    :epoch => :decimal(try tags.epoch)
+    :instrument => :text(try tags.instrument)
+    :observer => :text(try tags.observer)
+  }
+}
+
+fn is_recorded(tags: Tags, name: Name) -> Bool? { value_of(tags, name) is not none }
+
+// Refuses a misspelled tag, or a comparison that no section could decide, so that a blank tag is
+// the only reason to be undecided. It also turns `tag = null` into a question for `is_recorded`,
+// since the tag's value would be unknown.
+fn prepared(filter: Filter) -> Filter fails BadInput {
+  match filter {
+    :all_of(parts) => :all_of(parts.map(part => prepared(part)))
+    :any_of(parts) => :any_of(parts.map(part => prepared(part)))
+    :none_of(parts) => :none_of(parts.map(part => prepared(part)))
+    :compare(left, comparison, right) => {
+      check_comparable(left, comparison, right)
+      filter
+    }
+    :one_of(operand, values) => {
+      _ = kind_of(operand)  // The list may be empty.
+      for value in values { check_comparable(operand, :equal, :value(value)) }
+      filter
+    }
+    :is_null(:field(name)) => {
+      _ = tag_named(name)
+      :none_of([:exists(name, filters.everything())])
+    }
+    :is_null(:value(_)) => filter
+    :exists(name, _) => fail BadInput { message: "{name.text} can't be followed by a dot" }
+  }
+}
+
+fn check_comparable(left: Operand, comparison: Comparison, right: Operand) {
+  kind = kind_of(left)
+  if kind != kind_of(right) {
+    fail BadInput { message: "can't compare {describe(left)} with {describe(right)}" }
+  }
+
+  if comparison is :contains | :starts_with | :like and kind is not :text {
+    fail BadInput { message: "{comparison.name} is for text, and not for {describe(left)}" }
+  }
+}
+
+fn describe(operand: Operand) -> Text {
+  noun = kind_of(operand).noun
+  if operand is :field(name) { "{name.text} ({noun})" } else { noun }
+}
+
+fn kind_of(operand: Operand) -> Kind {
+  match operand {
+    :field(name) => tag_named(name).kind
+    :value(:int(_) | :float(_) | :decimal(_)) => :number
+    :value(:text(_)) => :text
+    :value(:bool(_)) => :truth
+    :value(:date(_) | :time(_)) => :date
+    :value(:null) => panic("the parser turns a comparison with null into is_null")
+  }
+}
+
+fn tag_named(name: Name) -> Tag {
+  if name.levels_up == 0 and Tag.from_name(name.text) is some(tag) { return tag }
+  written = "^".repeat(name.levels_up) + name.text
+  fail BadInput {
+    message: "{written} isn't a tag: use epoch, instrument or observer, and put text in quotes",
+  }
+}

@@ -1,0 +1,47 @@
+// Lays out the results for people to read.
+import printf
+import unicode
+import ./condition { Condition, Verdict }
+import ./survey { Survey }
+
+pub fn report(survey: Survey, condition: Condition, verdicts: [Verdict]) -> Text {
+  [summary(condition, verdicts), undecided_sections(survey, verdicts)].join("\n")
+}
+
+fn summary(condition: Condition, verdicts: [Verdict]) -> Text {
+  one_line = condition.text.lines().map(line => line.trim()).join(" ").replace("\t", " ")
+  counts = Verdict.all.map(verdict => "{verdicts.count(other => other == verdict)} {verdict.name}")
+  "Condition: {printf.replace_control_chars(one_line)}\nSections: {counts.join(", ")}\n"
+}
+
+fn undecided_sections(survey: Survey, verdicts: [Verdict]) -> Text {
+  var rows = List<List<Text>>()
+  for section, verdict in verdicts {
+    if verdict is not :undecided { continue }
+    tags = survey.sections.by_id.values[section].tags
+    cells = [tags.epoch.map(epoch => epoch.text()), tags.instrument, tags.observer]
+    rows.push(section_cells(survey, section) + cells.map(cell => cell else "(blank)"))
+  }
+
+  header: List<Text> = ["section", "from", "to", "epoch", "instrument", "observer"]
+  titled_table("Undecided sections", header, [], rows)
+}
+
+// Returns the names of a section and of its two ends.
+fn section_cells(survey: Survey, section: Size) -> List<Text> {
+  (from, to) = survey.ends_of(section)
+  [survey.section_name(section), survey.mark_name(from), survey.mark_name(to)]
+}
+
+fn titled_table(
+  title: Str,
+  take header: List<Text>,
+  alignments: [unicode.Align],
+  take rows: List<List<Text>>,
+) -> Text {
+  if rows.is_empty() { return "{title}: none\n" }
+  rows.insert(0, header)
+  var text = "{title}\n"
+  for line in unicode.format_table(rows, alignments).lines() { text.add("  {line}\n") }
+  text
+}
