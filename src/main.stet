@@ -2,6 +2,7 @@
 import cli
 import io
 import system
+import ./adjustment { adjust }
 import ./condition { Condition }
 import ./input
 import ./report
@@ -45,8 +46,7 @@ fn read_survey(options: Options) -> Survey {
 fn run(options: Options) {
   survey = read_survey(options)
   condition = parse_file(options.condition, text => Condition.parse(text))
-  verdicts = survey.sections.by_id.values.map(section => condition.judge(section.tags))
-  text = report.report(survey, condition, verdicts)
+  text = report.report(survey, condition, adjust(survey, condition))
   io.with_stdout(add => add(text)) catch e {
     fail Failure { exit_code: lost_output, message: "the report is incomplete: {e.unquoted()}" }
   }

@@ -1,7 +1,7 @@
 // These tests run the real main on a simulated machine.
 import server/scenarios { CommandResult, run_command, write_file }
 
-const marks = "mark\nBM\nA\nB\nC\n"
+const marks = "mark\nBM\nA\nB\nC\nD\n"
 const benchmarks = "mark,height_m\nBM,100\n"
 const sections = """
   section,from,to,difference_m,length_km,epoch,instrument,observer
@@ -23,6 +23,12 @@ fn with_tool(scene: fn()) {
 const expected = """
   Condition: epoch >= 2019 and instrument != 'DL-2'
   Sections: 3 used, 1 excluded, 1 undecided
+
+  Cut-off groups
+    group  mark
+        1  B
+        1  C
+        2  D
 
   Undecided sections
     section  from  to  epoch  instrument  observer

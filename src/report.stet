@@ -1,17 +1,31 @@
 // Lays out the results for people to read.
 import printf
 import unicode
+import ./adjustment { Adjustment }
 import ./condition { Condition, Verdict }
 import ./survey { Survey }
 
-pub fn report(survey: Survey, condition: Condition, verdicts: [Verdict]) -> Text {
-  [summary(condition, verdicts), undecided_sections(survey, verdicts)].join("\n")
+pub fn report(survey: Survey, condition: Condition, adjustment: Adjustment) -> Text {
+  [
+    summary(condition, adjustment.verdicts),
+    cut_off_groups(survey, adjustment),
+    undecided_sections(survey, adjustment.verdicts),
+  ].join("\n")
 }
 
 fn summary(condition: Condition, verdicts: [Verdict]) -> Text {
   one_line = condition.text.lines().map(line => line.trim()).join(" ").replace("\t", " ")
   counts = Verdict.all.map(verdict => "{verdicts.count(other => other == verdict)} {verdict.name}")
   "Condition: {printf.replace_control_chars(one_line)}\nSections: {counts.join(", ")}\n"
+}
+
+fn cut_off_groups(survey: Survey, adjustment: Adjustment) -> Text {
+  var rows = List<List<Text>>()
+  for index, group in adjustment.cut_off_groups.values() {
+    for mark in group { rows.push(["{index + 1}", survey.mark_name(mark)]) }
+  }
+
+  titled_table("Cut-off groups", ["group", "mark"], [:right], rows)
 }
 
 fn undecided_sections(survey: Survey, verdicts: [Verdict]) -> Text {

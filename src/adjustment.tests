@@ -1,0 +1,97 @@
+// Compares the adjustment of generated surveys with slow models that are written from the spec.
+import decimal
+import random
+import ./survey { Height, Kilometers, Meters, Section, Tags }
+
+// The condition in these tests is true of a recent section, and can't decide an undated one.
+type Age = recent | earlier | undated
+
+data Row { from: Size, to: Size, difference: Meters, length: Kilometers, age: Age = :recent }
+data Sample { fixed_heights: List<Height?>, rows: List<Row> }
+
+// Makes a survey of up to 12 marks, which may be sparse or have many repeated sections.
+fn sample_from(seed: u64) -> Sample {
+  var rng = random.new(seed), sample = Sample { fixed_heights: [], rows: [] }
+  mark_count = rng.below(13)
+  for _ in 0..mark_count {
+    height = Meters.units(rng.below(2_000_000) - 500_000)
+    sample.fixed_heights.push(if rng.below(5) == 0 { height } else { none })
+  }
+
+  for _ in 0..rng.below(3 * mark_count + 1) {
+    (from, to) = (rng.below(mark_count), rng.below(mark_count))
+    if from == to { continue }
+    difference = Meters.units(rng.below(200_000) - 100_000)
+    length = Kilometers.units(10_000 + rng.below(5_000_000))
+    age: Age = match rng.below(6) {
+      0 => :earlier
+      1 => :undated
+      else => :recent
+    }
+
+    sample.rows.push(Row { from, to, difference, length, age })
+  }
+
+  sample
+}
+
+fn Sample.adjusted(self) -> Adjustment {
+  var survey = Survey.new()
+  for mark, fixed_height in @fixed_heights {
+    survey.add_mark("m{mark}")
+    if fixed_height is some(height) { survey.add_benchmark("m{mark}", height) }
+  }
+
+  for index, row in @rows {
+    year = match row.age {
+      :recent => "2019"
+      :earlier => "2018"
+      :undated => ""
+    }
+
+    tags = Tags { epoch: decimal.Unbounded.read(year) }
+    section = Section { difference: row.difference, length: row.length, tags }
+    survey.add_section("s{index}", "m{row.from}", "m{row.to}", section)
+  }
+
+  adjust(survey, Condition.parse("epoch >= 2019"))
+}
+
+fn Sample.chosen_rows(self) -> List<Row> { @rows.filter(row => row.age is :recent) }
+
+// Labels each mark with the lowest mark that the chosen sections connect it to.
+fn Sample.labels(self) -> List<Int> {
+  var labels = List.filled_by(@fixed_heights.size, mark => mark)
+  for _ in 0..labels.size {
+    for row in @chosen_rows() {
+      lowest = min(labels[row.from], labels[row.to])
+      labels[row.from] = lowest
+      labels[row.to] = lowest
+    }
+  }
+
+  labels
+}
+
+fn Sample.parts_without_benchmark(self) -> List<List<Size>> {
+  labels = @labels()
+  marks = List<Size>.filled_by(labels.size, mark => mark)
+  marks
+    .map(label => marks.filter(mark => labels[mark] == label))
+    .filter(part => not part.is_empty() and part.all(mark => @fixed_heights[mark] is none))
+}
+
+test "a section is used exactly when the condition is true for it" {
+  sample = sample_from(u64(each(0..200)))
+  adjustment = sample.adjusted()
+  for section, row in sample.rows {
+    uses = adjustment.network.links.count(link => link.section == section)
+    expect uses == Int(row.age is :recent)
+    expect (adjustment.verdicts[section] is :undecided) == (row.age is :undated)
+  }
+}
+
+test "the cut-off groups are the connected parts that have no benchmark" {
+  sample = sample_from(u64(each(0..500)))
+  expect sample.adjusted().cut_off_groups.values() == sample.parts_without_benchmark()
+}
