@@ -1,19 +1,48 @@
 // Works out everything that the report shows.
 import ./condition { Condition, Verdict }
-import ./network { Network }
+import ./least_squares
+import ./network { Link, Network }
 import ./parts { Parts }
-import ./survey { Survey }
+import ./survey { Height, Meters, Survey }
+
+// Meters, to a hundredth of a millimeter. That's one more place than the observations have.
+pub type FineMeters = Decimal(5)
 
 pub data Adjustment {
   verdicts: List<Verdict>,  // one for each section
   network: Network,
+  heights: List<FineMeters?>,  // one for each mark, which is none if it's cut off
   cut_off_groups: Map<Size, List<Size>>,  // each group's marks, by the first of them
+  residuals: List<FineMeters>,  // one for each link: its adjusted difference minus the observed one
 }
 
 pub fn adjust(survey: Survey, condition: Condition) -> Adjustment {
   verdicts = survey.sections.by_id.values.map(section => condition.judge(section.tags))
   network = Network.of(survey, verdicts)
   parts = Parts.of(network)
+  levels = levels_of(network, parts)
+  heights = List<FineMeters?>.filled_by(levels.size, mark => {
+    if network.is_benchmark(parts.roots[mark]) { levels[mark] } else { none }
+  })
+
   cut_off_groups = parts.cut_off_groups(network)
-  Adjustment { verdicts, network, cut_off_groups }
+  residuals = network.links.map(link => levels[link.to] - levels[link.from] - fine(link.difference))
+  Adjustment { verdicts, network, heights, cut_off_groups, residuals }
 }
+
+// Returns each mark's adjusted height, or in a cut-off group, how far it is above the group's root.
+// That's enough for the group's residuals, which don't depend on the mark that's held.
+fn levels_of(network: Network, parts: Parts) -> List<FineMeters> {
+  var held = network.fixed_heights
+  for root in parts.roots {
+    if held[root] is none { held[root] = 0 }
+  }
+
+  solution = least_squares.solve(held, network.links)
+  List.filled_by(solution.size, mark => {
+    if network.fixed_heights[mark] is some(height) { return fine(height) }
+    FineMeters.from_float(solution[mark], :half_even) else panic("every part has a held mark")
+  })
+}
+
+fn fine(height: Height) -> FineMeters { FineMeters.units(height.units * 10) }

@@ -95,3 +95,71 @@ test "the cut-off groups are the connected parts that have no benchmark" {
   sample = sample_from(u64(each(0..500)))
   expect sample.adjusted().cut_off_groups.values() == sample.parts_without_benchmark()
 }
+
+// Solves the normal equations by Gauss-Jordan elimination. It holds the benchmarks, and the last
+// mark of each cut-off group at 0.
+fn Sample.model_heights(self) -> List<F64> {
+  size = @fixed_heights.size
+  var matrix = List.filled(size, List.filled(size + 1, 0.0))
+  for row in @chosen_rows() {
+    for (mark, sign) in [(row.to, 1.0), (row.from, -1.0)] {
+      matrix[mark][row.to] += sign / F64(row.length)
+      matrix[mark][row.from] -= sign / F64(row.length)
+      matrix[mark][size] += sign * F64(row.difference) / F64(row.length)
+    }
+  }
+
+  for mark, fixed_height in @fixed_heights {
+    if fixed_height is none and not @parts_without_benchmark().any(part => part.last() == mark) {
+      continue
+    }
+
+    matrix[mark] = List.filled_by(size + 1, column => if column == mark { 1.0 } else { 0.0 })
+    matrix[mark][size] = F64(fixed_height else 0)
+  }
+
+  for pivot in 0..size {
+    for other in 0..size {
+      if other == pivot { continue }
+      factor = matrix[other][pivot] / matrix[pivot][pivot]
+      for column in 0..=size { matrix[other][column] -= factor * matrix[pivot][column] }
+    }
+  }
+
+  List.filled_by(size, mark => matrix[mark][size] / matrix[mark][mark])
+}
+
+// Half of the last reported place, and a nanometer for the floats' own error.
+const rounding = 0.000005 + 1e-9
+
+test "the heights and residuals are those of the normal equations" {
+  sample = sample_from(u64(each(0..500)))
+  adjustment = sample.adjusted()
+  model = sample.model_heights()
+  for mark, adjusted in adjustment.heights {
+    if adjusted is some(height) { expect (F64(height) - model[mark]).abs() <= rounding }
+  }
+
+  expect adjustment.residuals.size == sample.chosen_rows().size
+  for index, row in sample.chosen_rows() {
+    residual = model[row.to] - model[row.from] - F64(row.difference)
+    expect (F64(adjustment.residuals[index]) - residual).abs() <= 2 * rounding
+  }
+}
+
+test "a mark has a height or is in one cut-off group, and never both" (seed: u64) {
+  sample = sample_from(seed)
+  adjustment = sample.adjusted()
+  expect adjustment.heights.size == sample.fixed_heights.size
+  for mark, height in adjustment.heights {
+    groups = adjustment.cut_off_groups.values().count(group => group.has(mark))
+    expect groups + Int(height is not none) == 1
+  }
+}
+
+test "a section that isn't used has no effect" (seed: u64) {
+  sample = sample_from(seed)
+  whole = sample.adjusted()
+  chosen = Sample { ..sample, rows: sample.chosen_rows() }.adjusted()
+  expect whole.heights == chosen.heights and whole.residuals == chosen.residuals
+}

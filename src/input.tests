@@ -44,7 +44,8 @@ test "a bad row is refused, with its line" {
     == "difference_m: must be -100000 to 100000, on line 2"
   expect section_problem("s,A,B,,1,,,\n")
     == "difference_m: is empty, but must be a number with at most 4 decimal places, on line 2"
-  expect section_problem("s,A,B,1,0,,,\n") == "length_km: must be more than 0, on line 2"
+  expect section_problem("s,A,B,1,0,,,\n")
+    == "length_km: must be more than 0 and at most 100000, on line 2"
   expect section_problem("s,A,B,1,1,spring,,\n")
     == "epoch: must be a number, such as 2019.5, on line 2"
   expect section_problem(" ,A,B,1,1,,,\n") == "section: can't be blank, on line 2"

@@ -24,11 +24,22 @@ const expected = """
   Condition: epoch >= 2019 and instrument != 'DL-2'
   Sections: 3 used, 1 excluded, 1 undecided
 
+  Adjusted heights
+    mark  height (m)
+    BM     100.00000  held
+    A      101.00100
+
   Cut-off groups
     group  mark
         1  B
         1  C
         2  D
+
+  Residuals of the used sections
+    section  from  to  observed (m)  length (km)  residual (mm)
+    s1       BM    A         1.0000        1.000           1.00
+    s2       A     BM       -1.0030        2.000           2.00
+    s4       B     C         0.5000        1.000           0.00  cut off
 
   Undecided sections
     section  from  to  epoch  instrument  observer

@@ -3,12 +3,16 @@ import printf
 import unicode
 import ./adjustment { Adjustment }
 import ./condition { Condition, Verdict }
-import ./survey { Survey }
+import ./survey { Kilometers, Survey }
+
+type Millimeters = Decimal(2)
 
 pub fn report(survey: Survey, condition: Condition, adjustment: Adjustment) -> Text {
   [
     summary(condition, adjustment.verdicts),
+    heights(survey, adjustment),
     cut_off_groups(survey, adjustment),
+    residuals(survey, adjustment),
     undecided_sections(survey, adjustment.verdicts),
   ].join("\n")
 }
@@ -19,6 +23,18 @@ fn summary(condition: Condition, verdicts: [Verdict]) -> Text {
   "Condition: {printf.replace_control_chars(one_line)}\nSections: {counts.join(", ")}\n"
 }
 
+fn heights(survey: Survey, adjustment: Adjustment) -> Text {
+  var rows = List<List<Text>>()
+  for mark, adjusted in adjustment.heights {
+    height = adjusted else continue
+    var row: List<Text> = [survey.mark_name(mark), height.text()]
+    if adjustment.network.is_benchmark(mark) { row.push("held") }
+    rows.push(row)
+  }
+
+  titled_table("Adjusted heights", ["mark", "height (m)"], [:left, :right], rows)
+}
+
 fn cut_off_groups(survey: Survey, adjustment: Adjustment) -> Text {
   var rows = List<List<Text>>()
   for index, group in adjustment.cut_off_groups.values() {
@@ -26,6 +42,24 @@ fn cut_off_groups(survey: Survey, adjustment: Adjustment) -> Text {
   }
 
   titled_table("Cut-off groups", ["group", "mark"], [:right], rows)
+}
+
+fn residuals(survey: Survey, adjustment: Adjustment) -> Text {
+  var rows = List<List<Text>>()
+  for index, link in adjustment.network.links {
+    residual = Millimeters.units(adjustment.residuals[index].units)
+    var row = section_cells(survey, link.section)
+    row.append([link.difference.text(), kilometers(link.length), residual.text()])
+    if adjustment.heights[link.from] is none { row.push("cut off") }
+    rows.push(row)
+  }
+
+  titled_table(
+    "Residuals of the used sections",
+    ["section", "from", "to", "observed (m)", "length (km)", "residual (mm)"],
+    [:left, :left, :left, :right, :right, :right],
+    rows,
+  )
 }
 
 fn undecided_sections(survey: Survey, verdicts: [Verdict]) -> Text {
@@ -46,6 +80,9 @@ fn section_cells(survey: Survey, section: Size) -> List<Text> {
   (from, to) = survey.ends_of(section)
   [survey.section_name(section), survey.mark_name(from), survey.mark_name(to)]
 }
+
+// Shows whole meters, and more places only if the length has them.
+fn kilometers(length: Kilometers) -> Text { length.text().trim_suffix("000") }
 
 fn titled_table(
   title: Str,

@@ -10,7 +10,7 @@ pub type Meters = Decimal(4)
 pub type Height = Meters where -100_000 <= it <= 100_000
 
 pub type Kilometers = Decimal(6)
-pub type Length = Kilometers where it > 0
+pub type Length = Kilometers where 0 < it <= 100_000
 
 // A benchmark is a mark that has a fixed height.
 pub data Mark { fixed_height: Height? = none }
