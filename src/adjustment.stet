@@ -1,6 +1,7 @@
 // Works out everything that the report shows.
 import ./condition { Condition, Verdict }
 import ./least_squares
+import ./loops { Loop, find_loops }
 import ./network { Link, Network }
 import ./parts { Parts }
 import ./survey { Height, Meters, Survey }
@@ -14,6 +15,7 @@ pub data Adjustment {
   heights: List<FineMeters?>,  // one for each mark, which is none if it's cut off
   cut_off_groups: Map<Size, List<Size>>,  // each group's marks, by the first of them
   residuals: List<FineMeters>,  // one for each link: its adjusted difference minus the observed one
+  loops: List<Loop>,
 }
 
 pub fn adjust(survey: Survey, condition: Condition) -> Adjustment {
@@ -27,7 +29,8 @@ pub fn adjust(survey: Survey, condition: Condition) -> Adjustment {
 
   cut_off_groups = parts.cut_off_groups(network)
   residuals = network.links.map(link => levels[link.to] - levels[link.from] - fine(link.difference))
-  Adjustment { verdicts, network, heights, cut_off_groups, residuals }
+  loops = find_loops(network, parts.order)
+  Adjustment { verdicts, network, heights, cut_off_groups, residuals, loops }
 }
 
 // Returns each mark's adjusted height, or in a cut-off group, how far it is above the group's root.

@@ -163,3 +163,59 @@ test "a section that isn't used has no effect" (seed: u64) {
   chosen = Sample { ..sample, rows: sample.chosen_rows() }.adjusted()
   expect whole.heights == chosen.heights and whole.residuals == chosen.residuals
 }
+
+test "a loop returns to its start, and its misclosure is the sum of its signed differences" {
+  sample = sample_from(u64(each(0..500)))
+  adjustment = sample.adjusted()
+  rows = sample.chosen_rows()
+  for circuit in adjustment.loops {
+    start = circuit.steps[0].from(adjustment.network)
+    var mark = start, total: Meters = 0, correction: FineMeters = 0
+    for step in circuit.steps {
+      row = rows[step.link]
+      sign = if step.is_forward { 1 } else { -1 }
+      expect mark == if step.is_forward { row.from } else { row.to }
+      expect circuit.steps.count(other => other.link == step.link) == 1
+      mark = if step.is_forward { row.to } else { row.from }
+      total += row.difference * sign
+      correction += adjustment.residuals[step.link] * sign
+    }
+
+    expect mark == start and total == Meters.units(circuit.misclosure)
+
+    // The residuals close the loop exactly.
+    expect correction.units == -10 * circuit.misclosure
+  }
+}
+
+test "the loops are independent, and there are as many as the network has" {
+  sample = sample_from(u64(each(0..500)))
+  loops = sample.adjusted().loops
+  part_count = Set.of(sample.labels()).size
+  expect loops.size == sample.chosen_rows().size - sample.fixed_heights.size + part_count
+
+  var seen = Set<Size>()
+  for circuit in loops {
+    expect circuit.steps.any(step => not seen.has(step.link))
+    seen.extend(circuit.steps.map(step => step.link))
+  }
+}
+
+test "a grid's loops are its squares, in whatever order its sections are listed" (seed: u64) {
+  var rows = List<Row>(), rng = random.new(seed)
+  for mark in 0..36 {
+    if mark % 6 < 5 {
+      rows.push(Row { from: mark, to: mark + 1, difference: 1, length: 1 })
+    }
+
+    if mark < 30 {
+      rows.push(Row { from: mark, to: mark + 6, difference: 1, length: 1 })
+    }
+  }
+
+  rng.shuffle(edit rows)
+  var fixed_heights = List<Height?>.filled(36, none)
+  fixed_heights[rng.below(36)] = 0
+  loops = Sample { fixed_heights, rows }.adjusted().loops
+  expect loops.size == 25 and loops.all(square => square.steps.size == 4 and square.misclosure == 0)
+}

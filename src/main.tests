@@ -41,6 +41,10 @@ const expected = """
     s2       A     BM       -1.0030        2.000           2.00
     s4       B     C         0.5000        1.000           0.00  cut off
 
+  Loop misclosures
+    loop  misclosure (0.1 mm)  length (km)  route
+       1                  -30        3.000  A [+s2] BM [+s1] A
+
   Undecided sections
     section  from  to  epoch  instrument  observer
     s5       C     BM  2021   (blank)     Lee

@@ -3,6 +3,8 @@ import printf
 import unicode
 import ./adjustment { Adjustment }
 import ./condition { Condition, Verdict }
+import ./loops { Step }
+import ./network { Network }
 import ./survey { Kilometers, Survey }
 
 type Millimeters = Decimal(2)
@@ -13,6 +15,7 @@ pub fn report(survey: Survey, condition: Condition, adjustment: Adjustment) -> T
     heights(survey, adjustment),
     cut_off_groups(survey, adjustment),
     residuals(survey, adjustment),
+    misclosures(survey, adjustment),
     undecided_sections(survey, adjustment.verdicts),
   ].join("\n")
 }
@@ -60,6 +63,30 @@ fn residuals(survey: Survey, adjustment: Adjustment) -> Text {
     [:left, :left, :left, :right, :right, :right],
     rows,
   )
+}
+
+fn misclosures(survey: Survey, adjustment: Adjustment) -> Text {
+  var rows = List<List<Text>>()
+  for index, circuit in adjustment.loops {
+    length: Kilometers = circuit.steps.sum(step => adjustment.network.links[step.link].length)
+    path = route(survey, adjustment.network, circuit.steps)
+    rows.push(["{index + 1}", "{circuit.misclosure}", kilometers(length), path])
+  }
+
+  header: List<Text> = ["loop", "misclosure (0.1 mm)", "length (km)", "route"]
+  titled_table("Loop misclosures", header, [:right, :right, :right], rows)
+}
+
+// Writes a loop as in `A [+s2] B [-s7] A`, where the sign is the one that a difference is given.
+fn route(survey: Survey, network: Network, steps: [Step]) -> Text {
+  var text = ""
+  for step in steps {
+    sign = if step.is_forward { "+" } else { "-" }
+    section = survey.section_name(network.links[step.link].section)
+    text.add("{survey.mark_name(step.from(network))} [{sign}{section}] ")
+  }
+
+  text + survey.mark_name(steps[0].from(network))
 }
 
 fn undecided_sections(survey: Survey, verdicts: [Verdict]) -> Text {
