@@ -19,6 +19,16 @@ pub data Adjustment {
 }
 
 pub fn adjust(survey: Survey, condition: Condition) -> Adjustment {
+  // A section is used exactly when the condition is true for it, and undecided when it can't tell.
+  claim result.verdicts.size == survey.sections.by_id.size()
+  claim every index, section in survey.sections.by_id.values {
+    (result.verdicts[index] is :used) == (condition.truth(section.tags) == true)
+      and (result.verdicts[index] is :undecided) == (condition.truth(section.tags) is none)
+  }
+
+  claim result.network.has_marks_of(survey)
+  claim result.network.has_used_sections(survey, result.verdicts)
+
   verdicts = survey.sections.by_id.values.map(section => condition.judge(section.tags))
   network = Network.of(survey, verdicts)
   parts = Parts.of(network)

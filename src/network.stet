@@ -11,30 +11,104 @@ pub fn Link.other_end(self, mark: Size) -> Size {
   if mark == @from { @to } else { @from }
 }
 
+pub spec fn Link.touches(self, mark: Int) -> Bool { @from == mark or @to == mark }
+
 pub type Network {
   pub readonly fixed_heights: List<Height?>,
   pub readonly links: List<Link>,
   // For each mark, the positions of the links that start or end there.
   pub readonly links_at: List<List<Size>>,
 }
+  claim every link in @links {
+    link.from < @fixed_heights.size and link.to < @fixed_heights.size
+  }
+  claim @links_at.size == @fixed_heights.size and lists_links(@links_at, @links)
+
+// Whether each mark's list has just the links that touch it.
+spec fn lists_links(links_at: [List<Size>], links: [Link]) -> Bool {
+  every mark in 0..links_at.size {
+    (every index in links_at[mark] { index < links.size and links[index].touches(mark) })
+      and every index in 0..links.size {
+        if links[index].touches(mark) { links_at[mark].has(index) }
+      }
+  }
+}
 
 pub fn Network.of(survey: Survey, verdicts: [Verdict]) -> Network {
+  claim result.has_marks_of(survey)
+  claim result.has_used_sections(survey, verdicts)
+
+  links = used_links(survey, verdicts)
+  fixed_heights = survey.marks.by_id.values.map(mark => mark.fixed_height)
+  links_at = links_by_mark(links, fixed_heights.size)
+  Network { fixed_heights, links, links_at }
+}
+
+pub spec fn Network.has_marks_of(self, survey: Survey) -> Bool {
+  marks = survey.marks.by_id.values
+  @fixed_heights.size == marks.size
+    and every mark in 0..marks.size { @fixed_heights[mark] == marks[mark].fixed_height }
+}
+
+pub spec fn Network.has_used_sections(self, survey: Survey, verdicts: [Verdict]) -> Bool {
+  are_used_sections(@links, survey, verdicts)
+}
+
+// Whether there's one link for each used section, and none for any other.
+spec fn are_used_sections(links: [Link], survey: Survey, verdicts: [Verdict]) -> Bool {
+  (every link in links { link.section < verdicts.size and link.is_copied_from(survey) })
+    and every section in 0..verdicts.size {
+      links.count(link => link.section == section) == Int(verdicts[section] is :used)
+    }
+}
+
+spec fn Link.is_copied_from(self, survey: Survey) -> Bool {
+  sections = survey.sections.by_id.values
+  @section < sections.size
+    and survey.joins(@section, @from, @to)
+    and @difference == sections[@section].difference
+    and @length == sections[@section].length
+}
+
+fn used_links(survey: Survey, verdicts: [Verdict]) -> List<Link> {
+  claim are_used_sections(result, survey, verdicts)
+  claim every link in result {
+    link.from < survey.marks.by_id.size() and link.to < survey.marks.by_id.size()
+  }
+
   var links = List<Link>()
   for section, verdict in verdicts {
+    invariant every link in links { link.section < section and link.is_copied_from(survey) }
+    invariant every other in 0..section {
+      links.count(link => link.section == other) == Int(verdicts[other] is :used)
+    }
+
+    prove links.count(link => link.section == section) == 0
     if verdict is not :used { continue }
     (from, to) = survey.ends_of(section)
     observed = survey.sections.by_id.values[section]
     links.push(Link { section, from, to, difference: observed.difference, length: observed.length })
   }
 
-  fixed_heights = survey.marks.by_id.values.map(mark => mark.fixed_height)
-  links_at = links_by_mark(links, fixed_heights.size)
-  Network { fixed_heights, links, links_at }
+  links
 }
 
 fn links_by_mark(links: [Link], mark_count: Size) -> List<List<Size>> {
+  claim result.size == mark_count and lists_links(result, links)
+
   var links_at = List.filled(mark_count, List<Size>())
   for index, link in links {
+    invariant links_at.size == mark_count
+    invariant every mark in 0..mark_count {
+      every listed in links_at[mark] { listed < index and links[listed].touches(mark) }
+    }
+
+    invariant every done in 0..index {
+      every mark in 0..mark_count {
+        if links[done].touches(mark) { links_at[mark].has(done) }
+      }
+    }
+
     links_at[link.from].push(index)
     links_at[link.to].push(index)
   }

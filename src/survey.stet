@@ -92,9 +92,22 @@ pub fn Survey.section_name(self, section: Size) -> Str {
 // Returns the positions of the marks at which a section starts and ends.
 pub fn Survey.ends_of(self, section: Size) -> (Size, Size) {
   claim result.0 < @marks.by_id.size() and result.1 < @marks.by_id.size()
+  claim @joins(section, result.0, result.1)
 
   id = @sections.by_id.id_at(section)
   start = @starts.owner_of(id) else panic("add_section links every section to its start")
   end = @ends.owner_of(id) else panic("add_section links every section to its end")
   (@marks.by_id.position_of(start), @marks.by_id.position_of(end))
+}
+
+// Whether the section at this position runs between the marks at these positions.
+pub spec fn Survey.joins(self, section: Size, from: Size, to: Size) -> Bool {
+  marks = @marks.by_id
+  section < @sections.by_id.size()
+    and @starts.owner_of(@sections.by_id.id_at(section)) is some(start)
+    and @ends.owner_of(@sections.by_id.id_at(section)) is some(end)
+    and marks.has(start)
+    and marks.position_of(start) == from
+    and marks.has(end)
+    and marks.position_of(end) == to
 }
