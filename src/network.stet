@@ -119,3 +119,45 @@ fn links_by_mark(links: [Link], mark_count: Size) -> List<List<Size>> {
 pub fn Network.mark_count(self) -> Size { @fixed_heights.size }
 
 pub fn Network.is_benchmark(self, mark: Size) -> Bool { @fixed_heights[mark] is not none }
+
+pub spec data Hops { count: Int }
+
+// Whether some path of links leads from one mark to the other. A mark is connected to itself.
+pub spec fn Network.connects(self, start: Int, end: Int) -> Bool {
+  any hops: Hops { @connects_within(start, end, hops.count) }
+}
+
+pub spec fn Network.connects_within(self, start: Int, end: Int, hops: Int) -> Bool {
+  decreases hops
+
+  if start == end { return true }
+  if hops <= 0 { return false }
+  any link in @links {
+    (link.to == end and @connects_within(start, link.from, hops - 1))
+      or (link.from == end and @connects_within(start, link.to, hops - 1))
+  }
+}
+
+pub spec fn Network.reaches_benchmark(self, mark: Int) -> Bool {
+  any other in 0..@fixed_heights.size {
+    @fixed_heights[other] is not none and @connects(other, mark)
+  }
+}
+
+pub proof fn path_is_found(network: Network, start: Int, end: Int, hops: Hops) {
+  require network.connects_within(start, end, hops.count)
+  claim network.connects(start, end)
+}
+
+pub proof fn link_extends_path(network: Network, start: Int, mark: Size, index: Size) {
+  require index < network.links.size, network.links[index].touches(mark)
+  require network.connects(start, mark)
+  claim network.connects(start, network.links[index].other_end(mark))
+
+  end = network.links[index].other_end(mark)
+  prove every hops: Hops {
+    if network.connects_within(start, mark, hops.count) { network.connects(start, end) }
+  } by {
+    path_is_found(network, start, end, Hops { count: max(hops.count, 0) + 1 })
+  }
+}

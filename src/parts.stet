@@ -1,5 +1,5 @@
 // Splits the network into its connected parts.
-import ./network { Network }
+import ./network { Hops, Network, link_extends_path, path_is_found }
 
 pub data Parts {
   // For each mark, the mark that stands for its part. That's a benchmark if the part has one.
@@ -11,28 +11,77 @@ pub data Parts {
 type Search { roots: List<Size?>, order: List<Size> = [] }
 
 pub fn Parts.of(network: Network) -> Parts {
+  claim result.divides(network)
+
   var search = Search { roots: List<Size?>.filled(network.mark_count(), none) }
   for mark in 0..network.mark_count() {
+    invariant search.has_paths(network) and search.has_whole_parts(network)
+    invariant every done in 0..mark {
+      if network.is_benchmark(done) { search.roots[done] is not none }
+    }
+
+    invariant every other in 0..network.mark_count() {
+      if search.roots[other] is some(root) { network.is_benchmark(root) }
+    }
+
     if network.is_benchmark(mark) { search.visit_part(network, mark) }
   }
 
-  for mark in 0..network.mark_count() { search.visit_part(network, mark) }
+  for mark in 0..network.mark_count() {
+    invariant search.has_paths(network) and search.has_whole_parts(network)
+    invariant every done in 0..mark { search.roots[done] is not none }
+    invariant every other in 0..network.mark_count() {
+      if network.is_benchmark(other) {
+        search.roots[other] is some(root) and network.is_benchmark(root)
+      }
+    }
+
+    search.visit_part(network, mark)
+  }
 
   roots = search.roots.map(root => root else panic("every mark was visited"))
   Parts { roots, order: search.order }
 }
 
+// Whether a path leads from each mark's root to the mark, no link leaves a part, and a benchmark's
+// root is a benchmark.
+pub spec fn Parts.divides(self, network: Network) -> Bool {
+  @roots.size == network.fixed_heights.size
+    and (every mark, root in @roots {
+      root < @roots.size and @roots[root] == root and network.connects(root, mark)
+    })
+    and (every link in network.links { @roots[link.from] == @roots[link.to] })
+    and every mark, root in @roots {
+      if network.is_benchmark(mark) { network.is_benchmark(root) }
+    }
+}
+
 // Searches breadth first from `root`, unless its part has already been visited.
 fn Search.visit_part(edit self, network: Network, root: Size) {
+  proved require @has_paths(network) and @has_whole_parts(network)
+  claim @has_paths(network) and @has_whole_parts(network)
+  claim @roots[root] is not none and @only_adds(old @roots, root)
+
   if @roots[root] is not none { return }
 
   var next = @order.size
   @roots[root] = root
   @order.push(root)
+  proof path_is_found(network, root, root, Hops { count: 0 })
   while next < @order.size {
+    invariant @has_paths(network) and @only_adds(old @roots, root) and @roots[root] == root
+    invariant next <= @order.size and @is_spreading(network, root, next)
+
     mark = @order[next]
-    for link in network.links_at[mark] {
+    for position, link in network.links_at[mark] {
+      invariant @has_paths(network) and @only_adds(old @roots, root) and @roots[root] == root
+      invariant next < @order.size and @order[next] == mark and @is_spreading(network, root, next)
+      invariant every done in network.links_at[mark][..position] {
+        @roots[network.links[done].other_end(mark)] is not none
+      }
+
       neighbor = network.links[link].other_end(mark)
+      proof link_extends_path(network, root, mark, link)
       if @roots[neighbor] is none {
         @roots[neighbor] = root
         @order.push(neighbor)
@@ -41,6 +90,42 @@ fn Search.visit_part(edit self, network: Network, root: Size) {
 
     next += 1
   }
+}
+
+spec fn Search.has_paths(self, network: Network) -> Bool {
+  @roots.size == network.fixed_heights.size and every mark in 0..@roots.size {
+    if @roots[mark] is some(root) {
+      root < @roots.size and @roots[root] == root and network.connects(root, mark)
+    }
+  }
+}
+
+spec fn Search.has_whole_parts(self, network: Network) -> Bool {
+  @roots.size == network.fixed_heights.size
+    and every link in network.links { @roots[link.from] == @roots[link.to] }
+}
+
+// Whether the only change since `before` is that some unvisited marks were given this root.
+spec fn Search.only_adds(self, before: [Size?], root: Size) -> Bool {
+  @roots.size == before.size and every mark in 0..before.size {
+    @roots[mark] == before[mark] or (before[mark] is none and @roots[mark] == root)
+  }
+}
+
+// Whether the marks from `next` on, which are still to be explored, are in this root's part, and a
+// link's ends only differ if it leads from one of those to an unvisited mark.
+spec fn Search.is_spreading(self, network: Network, root: Size, next: Size) -> Bool {
+  @roots.size == network.fixed_heights.size
+    and (every at in next..@order.size { @order[at] < @roots.size and @roots[@order[at]] == root })
+    and every link in network.links {
+      @roots[link.from] == @roots[link.to]
+        or (@roots[link.from] is none and @is_waiting(link.to, next))
+        or (@roots[link.to] is none and @is_waiting(link.from, next))
+    }
+}
+
+spec fn Search.is_waiting(self, mark: Size, next: Size) -> Bool {
+  any at in next..@order.size { @order[at] == mark }
 }
 
 // Returns the marks of each part that has no benchmark, by the part's root.
