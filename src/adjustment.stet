@@ -3,7 +3,7 @@ import ./condition { Condition, Verdict }
 import ./least_squares
 import ./loops { Loop, find_loops }
 import ./network { Link, Network }
-import ./parts { Parts }
+import ./parts { Parts, roots_tell_paths }
 import ./survey { Height, Meters, Survey }
 
 // Meters, to a hundredth of a millimeter. That's one more place than the observations have.
@@ -29,9 +29,38 @@ pub fn adjust(survey: Survey, condition: Condition) -> Adjustment {
   claim result.network.has_marks_of(survey)
   claim result.network.has_used_sections(survey, result.verdicts)
 
+  // A mark has a height exactly when the used sections connect it to a benchmark.
+  claim result.heights.size == survey.marks.by_id.size()
+  claim every mark, height in result.heights {
+    (height is not none) == result.network.reaches_benchmark(mark)
+  }
+
+  // A mark has a height or is in a cut-off group, and never both. Nor is it in two groups.
+  claim every mark, height in result.heights {
+    (height is none) == any _, group in result.cut_off_groups { group.count_of(mark) > 0 }
+  }
+
+  claim every first, group in result.cut_off_groups {
+    every other_first, other in result.cut_off_groups {
+      every mark in group {
+        if other.has(mark) { first == other_first }
+      }
+    }
+  }
+
+  // A cut-off group is a whole connected part, with each of its marks once.
+  claim every first, group in result.cut_off_groups {
+    group.has(first)
+      and (every mark in group { mark < result.heights.size })
+      and every mark in 0..result.heights.size {
+        group.count_of(mark) == Int(result.network.connects(first, mark))
+      }
+  }
+
   verdicts = survey.sections.by_id.values.map(section => condition.judge(section.tags))
   network = Network.of(survey, verdicts)
   parts = Parts.of(network)
+  proof roots_tell_paths(parts, network)
   levels = levels_of(network, parts)
   heights = List<FineMeters?>.filled_by(levels.size, mark => {
     if network.is_benchmark(parts.roots[mark]) { levels[mark] } else { none }

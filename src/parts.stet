@@ -130,10 +130,77 @@ spec fn Search.is_waiting(self, mark: Size, next: Size) -> Bool {
 
 // Returns the marks of each part that has no benchmark, by the part's root.
 pub fn Parts.cut_off_groups(self, network: Network) -> Map<Size, List<Size>> {
+  proved require @divides(network)
+  claim every root in @roots { result.has(root) == not network.is_benchmark(root) }
+  claim every root, group in result {
+    root < @roots.size and @roots[root] == root and @is_part(group, root, @roots.size)
+  }
+
   var groups = Map<Size, List<Size>>()
   for mark, root in @roots {
+    invariant every done in 0..mark {
+      if not network.is_benchmark(@roots[done]) { groups.has(@roots[done]) }
+    }
+
+    invariant every key, group in groups {
+      key < @roots.size
+        and @roots[key] == key
+        and not network.is_benchmark(key)
+        and @is_part(group, key, mark)
+    }
+
     if not network.is_benchmark(root) { groups.get_or_insert(root, []).push(mark) }
   }
 
   groups
+}
+
+// Whether `group` lists, once each, just the marks before `end` that have this root.
+pub spec fn Parts.is_part(self, group: [Size], root: Size, end: Int) -> Bool {
+  end <= @roots.size
+    and (every mark in group { mark < end })
+    and every mark in 0..end { group.count_of(mark) == Int(@roots[mark] == root) }
+}
+
+// The roots say which marks are connected, and which reach a benchmark.
+pub proof fn roots_tell_paths(parts: Parts, network: Network) {
+  require parts.divides(network)
+  claim every start in 0..parts.roots.size {
+    every end in 0..parts.roots.size {
+      if network.connects(start, end) { parts.roots[start] == parts.roots[end] }
+    }
+  }
+
+  claim every mark, root in parts.roots {
+    network.reaches_benchmark(mark) == network.is_benchmark(root)
+  }
+
+  prove every start in 0..parts.roots.size {
+    every end in 0..parts.roots.size {
+      every hops: Hops {
+        if network.connects_within(start, end, hops.count) {
+          parts.roots[start] == parts.roots[end]
+        }
+      }
+    }
+  } by {
+    path_stays_in_part(parts, network, start, end, hops.count)
+  }
+}
+
+proof fn path_stays_in_part(parts: Parts, network: Network, start: Int, end: Int, hops: Int) {
+  require parts.divides(network), 0 <= start < parts.roots.size, 0 <= end < parts.roots.size
+  claim if network.connects_within(start, end, hops) { parts.roots[start] == parts.roots[end] }
+  decreases hops
+
+  if hops <= 0 { return }
+  prove every link in network.links {
+    if network.connects_within(start, link.from, hops - 1)
+        or network.connects_within(start, link.to, hops - 1) {
+      parts.roots[start] == parts.roots[link.from]
+    }
+  } by {
+    path_stays_in_part(parts, network, start, link.from, hops - 1)
+    path_stays_in_part(parts, network, start, link.to, hops - 1)
+  }
 }
