@@ -57,6 +57,25 @@ pub fn adjust(survey: Survey, condition: Condition) -> Adjustment {
       }
   }
 
+  // A benchmark never moves.
+  claim every index, mark in survey.marks.by_id.values {
+    if mark.fixed_height is some(fixed) {
+      result.heights[index] is some(height) and height.units == 10 * fixed.units
+    }
+  }
+
+  // An observed difference plus its residual is the difference of the reported heights.
+  claim result.residuals.size == result.network.links.size
+  claim every index, link in result.network.links {
+    if result.heights[link.from] is some(start) {
+      result.heights[link.to] is some(end)
+        and 10 * link.difference.units + result.residuals[index].units == end.units - start.units
+    }
+  }
+
+  // A loop follows used sections back to its start, and adds up their signed differences.
+  claim every circuit in result.loops { circuit.is_loop_of(result.network) }
+
   verdicts = survey.sections.by_id.values.map(section => condition.judge(section.tags))
   network = Network.of(survey, verdicts)
   parts = Parts.of(network)
@@ -75,6 +94,11 @@ pub fn adjust(survey: Survey, condition: Condition) -> Adjustment {
 // Returns each mark's adjusted height, or in a cut-off group, how far it is above the group's root.
 // That's enough for the group's residuals, which don't depend on the mark that's held.
 fn levels_of(network: Network, parts: Parts) -> List<FineMeters> {
+  claim result.size == network.fixed_heights.size
+  claim every mark, fixed in network.fixed_heights {
+    if fixed is some(height) { result[mark].units == 10 * height.units }
+  }
+
   var held = network.fixed_heights
   for root in parts.roots {
     if held[root] is none { held[root] = 0 }
