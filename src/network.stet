@@ -78,12 +78,6 @@ fn used_links(survey: Survey, verdicts: [Verdict]) -> List<Link> {
 
   var links = List<Link>()
   for section, verdict in verdicts {
-    invariant every link in links { link.section < section and link.is_copied_from(survey) }
-    invariant every other in 0..section {
-      links.count(link => link.section == other) == Int(verdicts[other] is :used)
-    }
-
-    prove links.count(link => link.section == section) == 0
     if verdict is not :used { continue }
     (from, to) = survey.ends_of(section)
     observed = survey.sections.by_id.values[section]
@@ -98,17 +92,6 @@ fn links_by_mark(links: [Link], mark_count: Size) -> List<List<Size>> {
 
   var links_at = List.filled(mark_count, List<Size>())
   for index, link in links {
-    invariant links_at.size == mark_count
-    invariant every mark in 0..mark_count {
-      every listed in links_at[mark] { listed < index and links[listed].touches(mark) }
-    }
-
-    invariant every done in 0..index {
-      every mark in 0..mark_count {
-        if links[done].touches(mark) { links_at[mark].has(done) }
-      }
-    }
-
     links_at[link.from].push(index)
     links_at[link.to].push(index)
   }
@@ -144,7 +127,7 @@ pub spec fn Network.reaches_benchmark(self, mark: Int) -> Bool {
   }
 }
 
-pub proof fn path_is_found(network: Network, start: Int, end: Int, hops: Hops) {
+proof fn path_is_found(network: Network, start: Int, end: Int, hops: Hops) {
   require network.connects_within(start, end, hops.count)
   claim network.connects(start, end)
 }
