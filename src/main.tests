@@ -82,3 +82,36 @@ test "a missing file or option exits with 2" with scenarios {
     expect run_command("--marks m.csv").exit_code == 2
   })
 }
+
+test "a survey with no marks has an empty report" with scenarios {
+  with_tool(() => {
+    for (path, text) in [("m.csv", marks), ("b.csv", benchmarks), ("s.csv", sections)] {
+      write_file(path, text.lines()[0])
+    }
+
+    outcome = run_command(arguments)
+    expect outcome.exit_code == 0 and outcome.stdout.count(": none\n") == 5
+  })
+}
+
+// Changes one byte of a valid file, or cuts the file off there.
+test "a damaged file gives a report or an error, and never a crash" (
+  damages_condition: Bool,
+  position: u16,
+  new_byte: u8?,
+) with scenarios {
+  (path, text) = if damages_condition { ("c.txt", recent) } else { ("s.csv", sections) }
+  var bytes = copy text.bytes
+  index = Int(position) % bytes.size
+  if new_byte is some(byte) { bytes[index] = byte } else { bytes.truncate(index) }
+  with_tool(() => {
+    write_file("{path}", bytes)
+    outcome = run_command(arguments)
+    if outcome.exit_code == 0 {
+      expect outcome.stdout.starts_with("Condition: ") and outcome.stderr == ""
+    } else {
+      expect outcome.exit_code == if bytes.utf8() is none { 2 } else { 1 }
+      expect outcome.stdout == "" and outcome.stderr.starts_with("adjust: {path}: ")
+    }
+  })
+}

@@ -1,0 +1,9 @@
+mark
+BM1
+BM2
+Church
+Mill
+Bridge
+Quarry
+Tower
+Well

@@ -1,0 +1,1 @@
+epoch >= 2019 and instrument != 'DL-2'
