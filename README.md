@@ -1,2 +1,49 @@
 # Filtered Section Adjustment
-Adjusts the leveling sections that a saved condition chooses, and names the marks that the choice cuts off from every benchmark. SPEC.md is the brief, and NOTES.md has the rules.
+`adjust` runs a weighted least-squares adjustment on just the leveling sections that a saved condition chooses, with the benchmarks held. It reports adjusted heights, residuals and loop misclosures, every group of marks that the choice cuts off from all benchmarks, and every section that the condition can't decide.
+
+    stet release -o out/adjust
+    out/adjust --marks example/marks.csv --benchmarks example/benchmarks.csv \
+      --sections example/sections.csv --condition example/recent.txt
+
+That prints [example/report.txt](example/report.txt). The exit code is 0 for a report, even one with cut-off groups, 1 for a mistake in a file, 2 for a wrong option or a file that can't be read as UTF-8, and 3 if the report couldn't be written.
+
+## The files
+Three are CSV, with a header. Columns can be in any order, and others are ignored.
+
+| Option | Columns |
+|-|-|
+| `--marks` | `mark`. List every mark, including the benchmarks. |
+| `--benchmarks` | `mark`, `height_m` |
+| `--sections` | `section` (its name), `from`, `to`, `difference_m`, `length_km`, `epoch`, `instrument`, `observer` |
+
+`difference_m` is the height of `to` minus that of `from`. Heights and differences have at most four decimal places. `epoch` is a number, such as 2019 or 2019.5. Leave a tag blank if it wasn't recorded.
+
+The `--condition` file holds one condition on `epoch`, `instrument` and `observer`, such as any of these:
+
+    epoch >= 2019 and instrument != 'DL-2'
+    observer in ('Kim', 'Lee') or not (instrument starts_with 'DL')
+    instrument != null and instrument != 'DL-2'
+    true
+
+It can use `=`, `!=`, `<`, `<=`, `>`, `>=` and `in`, and on text `contains`, `starts_with` and `like`, which alone ignore the case of ASCII letters. A section is **undecided** if the answer depends on a blank tag. `tag = null` asks whether a tag is blank, so the third line excludes the sections that have no instrument.
+
+## The report
+- A section's weight is one over its length. Its residual is its adjusted difference minus the observed one.
+- A mark with no used section is a cut-off group by itself, unless it's a benchmark. Used sections inside a cut-off group still get residuals and loops.
+- Misclosures are in whole tenths of a millimeter. In the route `Mill [-s3] BM1 [+s1] Church [+s2] Mill`, the misclosure is −s3 + s1 + s2.
+
+A network of a million marks, in lines between 10,000 junctions, takes about 7 seconds and 1.1 GB. Dense meshes are slower: a full grid of 100,000 marks takes 16 seconds, and 5,000 marks joined at random by 15,000 sections take a minute.
+
+## What's proved, and what's tested
+These are proved of the results, for every survey on which the adjustment finishes:
+- Every mark has a height or is in exactly one cut-off group, and never both. It has a height exactly when used sections connect it to a benchmark, and each cut-off group is one whole connected part.
+- A section is used, once, exactly when the condition evaluates to true for it, and is undecided exactly when the condition gives no answer. Reading and evaluating the condition are only tested.
+- A benchmark keeps its height.
+- Where a section's marks have heights, its difference plus its residual is exactly the difference of those heights.
+- Each loop follows used sections back to its start, and its misclosure is the sum of their signed differences.
+- Every stored section has both its ends, and they're marks that exist.
+
+These are only tested:
+- The heights and residuals are the least-squares solution. They're compared with a plain solver on generated surveys, and checked on one of 100,000 marks.
+- The loops are independent, and none is missing.
+- Reading the files, printing the report, and that the program finishes without a crash.
