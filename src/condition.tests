@@ -1,4 +1,6 @@
 import decimal
+import random
+import ./drawn_conditions { Drawn, DrawnTags, Order, Search, names, patterns, years }
 
 fn tags(epoch: Str, take instrument: Text?) -> Tags {
   Tags { epoch: decimal.Unbounded.read(epoch), instrument }
@@ -87,4 +89,71 @@ test "deep nesting is refused, or else judged correctly" {
   }
 
   expect condition.judge(tags("2019", none)) == :used
+}
+
+test "a deeply nested question about a blank tag is refused, or else decided" {
+  (opening, closing) = each(("not not ", ""), ("not (false or not (true and ", "))"))
+  (question, expected) = each(("observer = null", Verdict.used), ("observer != null", :excluded))
+  (depth, is_negated) = (each(0..60), each(false, true))
+  nested = opening.repeat(depth) + question + closing.repeat(depth)
+  condition = Condition.parse(if is_negated { "not {nested} or false" } else { nested }) catch e {
+    expect depth > 20 and e.message.contains("nested")
+    return
+  }
+
+  actual = condition.judge(tags("2019", none))
+  expect actual != :undecided and (actual == expected) != is_negated
+}
+
+fn expect_plain_meaning(drawn: Drawn, drawn_tags: DrawnTags) {
+  expected: Verdict = match drawn.answer(drawn_tags) {
+    :yes => :used
+    :no => :excluded
+    :unknown => :undecided
+  }
+
+  epoch = if drawn_tags.epoch is some(year) { decimal.Unbounded.read(year.text) } else { none }
+  stored = Tags { epoch, instrument: drawn_tags.instrument, observer: drawn_tags.observer }
+  text = drawn.text()
+  expect (text, stored, verdict(text, stored)) == (text, stored, expected)
+}
+
+test "a drawn condition is true, false or undecided as a plain account says" (seed: u64) {
+  var rng = random.new(seed)
+  for _ in 0..20 {
+    drawn = drawn_conditions.draw_condition(edit rng, 4)
+    for _ in 0..10 {
+      expect_plain_meaning(drawn, drawn_conditions.draw_tags(edit rng))
+    }
+  }
+}
+
+test "an epoch is compared by its value, with decimal places on either side" {
+  order = each(Order.all)
+  for epoch in years {
+    recorded = DrawnTags { epoch, instrument: none, observer: none }
+    for year in years {
+      expect_plain_meaning(:numbers(:epoch, order, :year(year)), recorded)
+      expect_plain_meaning(:numbers(:year(year), order, :epoch), recorded)
+    }
+  }
+}
+
+test "every comparison of text has its plain meaning" {
+  recorded = DrawnTags { epoch: none, instrument: each(names), observer: none }
+  for text in names + patterns {
+    for order in Order.all {
+      expect_plain_meaning(:words(:instrument, order, :quoted(text)), recorded)
+    }
+
+    for search in Search.all {
+      expect_plain_meaning(:search(:instrument, false, search, :quoted(text)), recorded)
+    }
+  }
+}
+
+test "epochs that a float couldn't tell apart are different" {
+  recorded = tags("2019.10000000000000000001", none)
+  expect verdict("epoch <= 2019.1", recorded) == :excluded
+  expect verdict("epoch <= 2019.10000000000000000001", recorded) == :used
 }
