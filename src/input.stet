@@ -36,16 +36,38 @@ pub fn add_marks(edit survey: Survey, text: Str) {
 }
 
 pub fn add_benchmarks(edit survey: Survey, text: Str) {
-  each_row<BenchmarkRow>(text, row => survey.add_benchmark(row.mark, row.height_m))
+  each_row<BenchmarkRow>(text, row => row.add_to(edit survey))
 }
 
 pub fn add_sections(edit survey: Survey, text: Str) {
-  each_row<SectionRow>(text, row => {
-    epoch = if row.epoch is some(year) { decimal.Unbounded.read(year) } else { none }
-    tags = Tags { epoch, instrument: row.instrument, observer: row.observer }
-    section = Section { difference: row.difference_m, length: row.length_km, tags }
-    survey.add_section(row.section, row.from, row.to, section)
-  })
+  each_row<SectionRow>(text, row => row.add_to(edit survey))
+}
+
+fn BenchmarkRow.add_to(self, edit survey: Survey) {
+  claim if succeeds { survey.adds_benchmark(old survey, @mark, @height_m) }
+
+  survey.add_benchmark(@mark, @height_m)
+}
+
+fn SectionRow.add_to(self, edit survey: Survey) {
+  claim if succeeds {
+    survey.sections.by_id.values.last() is some(stored)
+      and survey.adds_section(old survey, @section, @from, @to, stored)
+      and stored.difference == @difference_m
+      and stored.length == @length_km
+      and stored.tags.instrument == @instrument
+      and stored.tags.observer == @observer
+      and if @epoch is some(year) {
+        stored.tags.epoch is not none and stored.tags.epoch == decimal.Unbounded.read(year)
+      } else {
+        stored.tags.epoch is none
+      }
+  }
+
+  epoch = if @epoch is some(year) { decimal.Unbounded.read(year) } else { none }
+  tags = Tags { epoch, instrument: @instrument, observer: @observer }
+  section = Section { difference: @difference_m, length: @length_km, tags }
+  survey.add_section(@section, @from, @to, section)
 }
 
 fn each_row<Row: csv.Csv + Owned>(text: Str, add: fn(Row) fails survey.Refusal) {

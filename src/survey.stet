@@ -51,26 +51,49 @@ pub type Survey {
   claim @starts.joins(@marks.by_id, @sections.by_id)
   claim @ends.joins(@marks.by_id, @sections.by_id)
 
-  // Every section has both of its ends.
+  // Every section has both of its ends, and they're different marks.
   claim every id: Id<Section> {
     if @sections.has(id) {
-      @starts.owner_of(id) is not none and @ends.owner_of(id) is not none
+      @starts.owner_of(id) is some(start) and @ends.owner_of(id) is some(end) and start != end
     }
   }
 
 pub fn Survey.new() -> Survey { Survey {} }
 
 pub fn Survey.add_mark(edit self, name: Str) {
+  claim succeeds == ((old self).mark_called(name) is none)
+  claim if succeeds {
+    @marks.by_id.values == old @marks.by_id.values + [Mark {}]
+      and @mark_called(name) == old @marks.by_id.size()
+  }
+
+  claim every other: Text {
+    other == name or @mark_called(other) == (old self).mark_called(other)
+  }
+
+  claim identical(@sections, old @sections) and @keeps_ends(old self)
+
   _ = @marks.add(name, Mark {}) else fail Refusal.repeated_mark(name)
 }
 
 pub fn Survey.add_benchmark(edit self, name: Str, height: Height) {
+  claim succeeds
+    == (@mark_called(name) is some(mark) and old @marks.by_id.values[mark].fixed_height is none)
+  claim if succeeds { @adds_benchmark(old self, name, height) }
+
   edit mark = @marks.at(@find_mark(name))
   if mark.fixed_height is not none { fail Refusal.repeated_benchmark(name) }
   mark.fixed_height = height
 }
 
 pub fn Survey.add_section(edit self, name: Str, from: Str, to: Str, take section: Section) {
+  claim succeeds
+    == (@mark_called(from) is some(first)
+      and @mark_called(to) is some(last)
+      and first != last
+      and old @sections.find(name) is none)
+  claim if succeeds { @adds_section(old self, name, from, to, old section) }
+
   start = @find_mark(from)
   end = @find_mark(to)
   if start == end { fail Refusal.same_ends(from) }
@@ -79,11 +102,65 @@ pub fn Survey.add_section(edit self, name: Str, from: Str, to: Str, take section
   @ends.put(end, id)
 }
 
+// Returns the position of the mark that has this name.
+pub spec fn Survey.mark_called(self, name: Str) -> Size? {
+  @marks.by_id.position_of(try @marks.find(name))
+}
+
+// Whether the only change since `before` is that the mark with this name has this height.
+pub spec fn Survey.adds_benchmark(self, before: Survey, name: Str, height: Height) -> Bool {
+  @mark_called(name) is some(mark)
+    and mark < before.marks.by_id.size()
+    and @marks.by_id.values
+      == before.marks.by_id.values.with_item_at(mark, Mark { fixed_height: height })
+    and (every other: Text { @mark_called(other) == before.mark_called(other) })
+    and identical(@sections, before.sections)
+    and @keeps_ends(before)
+}
+
+// Whether the only change since `before` is one more section, which has this name and starts at the
+// mark called `from` and ends at the one called `to`.
+pub spec fn Survey.adds_section(
+  self,
+  before: Survey,
+  name: Str,
+  from: Str,
+  to: Str,
+  section: Section,
+) -> Bool {
+  added = before.sections.by_id.size()
+  @sections.by_id.values == before.sections.by_id.values + [section]
+    and @section_name(added) == name
+    and @mark_called(from) is some(start)
+    and @mark_called(to) is some(end)
+    and @joins(added, start, end)
+    and (every earlier in 0..added { @section_name(earlier) == before.section_name(earlier) })
+    and identical(@marks, before.marks)
+    and @keeps_ends(before)
+}
+
+// Whether each section that was there before still runs between the same marks, the same way.
+pub spec fn Survey.keeps_ends(self, before: Survey) -> Bool {
+  every section: Size {
+    every from: Size {
+      every to: Size {
+        if before.joins(section, from, to) { @joins(section, from, to) }
+      }
+    }
+  }
+}
+
 fn Survey.find_mark(self, name: Str) -> Id<Mark> {
   @marks.find(name) else fail Refusal.unknown_mark(name)
 }
 
-pub fn Survey.mark_name(self, mark: Size) -> Str { @marks.name_of(@marks.by_id.id_at(mark)) }
+pub fn Survey.mark_name(self, mark: Size) -> Str {
+  claim every name: Text {
+    if @mark_called(name) == mark { result == name }
+  }
+
+  @marks.name_of(@marks.by_id.id_at(mark))
+}
 
 pub fn Survey.section_name(self, section: Size) -> Str {
   @sections.name_of(@sections.by_id.id_at(section))
@@ -92,7 +169,7 @@ pub fn Survey.section_name(self, section: Size) -> Str {
 // Returns the positions of the marks at which a section starts and ends.
 pub fn Survey.ends_of(self, section: Size) -> (Size, Size) {
   claim result.0 < @marks.by_id.size() and result.1 < @marks.by_id.size()
-  claim @joins(section, result.0, result.1)
+  claim @joins(section, result.0, result.1) and result.0 != result.1
 
   id = @sections.by_id.id_at(section)
   start = @starts.owner_of(id) else panic("add_section links every section to its start")
