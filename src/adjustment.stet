@@ -1,7 +1,7 @@
 // Works out everything that the report shows.
 import ./condition { Condition, Verdict }
 import ./least_squares
-import ./loops { Loop, find_loops }
+import ./loops { Loop, are_independent, find_loops }
 import ./network { Link, Network }
 import ./parts { Parts, roots_tell_paths }
 import ./survey { Height, Meters, Survey }
@@ -76,6 +76,10 @@ pub fn adjust(survey: Survey, condition: Condition) -> Adjustment {
   // A loop follows used sections back to its start, and adds up their signed differences.
   claim every circuit in result.loops { circuit.is_loop_of(result.network) }
 
+  // No loop repeats a section or a mark, and none is a combination of the others.
+  claim every circuit in result.loops { circuit.is_simple(result.network) }
+  claim are_independent(result.loops)
+
   verdicts = survey.sections.by_id.values.map(section => condition.judge(section.tags))
   network = Network.of(survey, verdicts)
   parts = Parts.of(network)
@@ -87,7 +91,7 @@ pub fn adjust(survey: Survey, condition: Condition) -> Adjustment {
 
   cut_off_groups = parts.cut_off_groups(network)
   residuals = network.links.map(link => levels[link.to] - levels[link.from] - fine(link.difference))
-  loops = find_loops(network, parts.order)
+  loops = find_loops(network, parts)
   Adjustment { verdicts, network, heights, cut_off_groups, residuals, loops }
 }
 

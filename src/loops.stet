@@ -1,5 +1,6 @@
 // Finds an independent set of loops, and their misclosures.
 import ./network { Network }
+import ./parts { Parts }
 import ./survey { Meters }
 
 // One link of a loop. It's walked forward if that's from its start to its end.
@@ -22,6 +23,27 @@ pub spec fn Loop.is_loop_of(self, network: Network) -> Bool {
     and @misclosure == @steps.sum(step => step.rise(network))
 }
 
+// Whether the loop never takes a link twice, in either direction, or comes to a mark twice.
+pub spec fn Loop.is_simple(self, network: Network) -> Bool { never_repeats(network, @steps) }
+
+spec fn never_repeats(network: Network, steps: [Step]) -> Bool {
+  (every step in steps { step.link < network.links.size }) and every later, step in steps {
+    every earlier in 0..later {
+      steps[earlier].link != step.link and steps[earlier].to(network) != step.to(network)
+    }
+  }
+}
+
+// Whether each loop starts with a link that no earlier loop takes, so that none of them is a
+// combination of the others.
+pub spec fn are_independent(loops: [Loop]) -> Bool {
+  every later, circuit in loops {
+    circuit.steps.size > 0 and every earlier in 0..later {
+      every step in loops[earlier].steps { step.link != circuit.steps[0].link }
+    }
+  }
+}
+
 spec fn is_walk(network: Network, steps: [Step]) -> Bool {
   steps.size > 0
     and (every step in steps { step.link < network.links.size })
@@ -39,17 +61,50 @@ spec fn Step.rise(self, network: Network) -> Int {
   if @is_forward { link.difference.units } else { -link.difference.units }
 }
 
-// Builds the network up a mark at a time, in `order`, where each mark but the first of a part has a
+// Builds the network up a mark at a time, in the parts' order, where each mark but a root has a
 // link to an earlier one. Any further link to an earlier mark closes a loop, which goes back by the
 // fewest links. So the loops are small, and each has a link that's in none before it.
-pub fn find_loops(network: Network, order: [Size]) -> List<Loop> {
-  claim every circuit in result { circuit.is_loop_of(network) }
+pub fn find_loops(network: Network, parts: Parts) -> List<Loop> {
+  proved require parts.divides(network) and parts.orders_every_mark()
+  claim every circuit in result { circuit.is_loop_of(network) and circuit.is_simple(network) }
+  claim are_independent(result)
 
   var loops = List<Loop>()
   var has_mark = List.filled(network.mark_count(), false)
   var has_link = List.filled(network.links.size, false)
-  for mark in order {
-    for link in network.links_at[mark] {
+  for at, mark in parts.order {
+    invariant has_mark.size == network.mark_count() and has_link.size == network.links.size
+    invariant every other in 0..has_mark.size {
+      has_mark[other] == (parts.order[..at].count_of(other) > 0)
+    }
+
+    invariant every index, link in network.links {
+      has_link[index] == (has_mark[link.from] and has_mark[link.to])
+    }
+
+    invariant are_independent(loops) and stay_within(loops, has_link)
+    invariant every circuit in loops { circuit.is_loop_of(network) and circuit.is_simple(network) }
+
+    prove not has_mark[mark]
+    spec had_mark = has_mark
+    for position, link in network.links_at[mark] {
+      invariant has_mark.size == network.mark_count() and has_link.size == network.links.size
+      invariant every other in 0..has_mark.size {
+        other == mark or has_mark[other] == had_mark[other]
+      }
+
+      invariant every index, each in network.links {
+        has_link[index]
+          == ((had_mark[each.from] and had_mark[each.to])
+            or (network.links_at[mark][..position].has(index) and had_mark[each.other_end(mark)]))
+      }
+
+      invariant are_independent(loops) and stay_within(loops, has_link)
+      invariant every circuit in loops {
+        circuit.is_loop_of(network) and circuit.is_simple(network)
+      }
+
+      prove not has_link[link]
       if not has_mark[network.links[link].other_end(mark)] { continue }
       if has_mark[mark] { loops.push(close_loop(network, has_link, mark, link)) }
       has_link[link] = true
@@ -62,10 +117,19 @@ pub fn find_loops(network: Network, order: [Size]) -> List<Loop> {
   loops
 }
 
+spec fn stay_within(loops: [Loop], has_link: [Bool]) -> Bool {
+  every circuit in loops {
+    every step in circuit.steps { step.link < has_link.size and has_link[step.link] }
+  }
+}
+
 // Returns the loop that leaves `start` by `first_link`, and comes back by links in `has_link`.
 fn close_loop(network: Network, has_link: [Bool], start: Size, first_link: Size) -> Loop {
   proved require first_link < network.links.size and network.links[first_link].touches(start)
-  claim result.is_loop_of(network)
+  proved require first_link < has_link.size and not has_link[first_link]
+  claim result.is_loop_of(network) and result.is_simple(network)
+  claim result.steps[0].link == first_link
+  claim every at in 1..result.steps.size { has_link[result.steps[at].link] }
 
   var steps: List<Step> = [step_from(network, start, first_link)]
   var mark = network.links[first_link].other_end(start)
@@ -73,6 +137,15 @@ fn close_loop(network: Network, has_link: [Bool], start: Size, first_link: Size)
   while mark != start {
     invariant is_walk(network, steps)
     invariant steps[0].from(network) == start and steps[steps.size - 1].to(network) == mark
+    invariant steps[0].link == first_link and never_repeats(network, steps)
+    invariant every at in 1..steps.size { has_link[steps[at].link] }
+
+    // Each step comes closer to the start, so it can't be one that was already taken.
+    invariant every step in steps { rank(ways_back, step.to(network)) >= rank(ways_back, mark) }
+
+    invariant every at in 1..steps.size {
+      rank(ways_back, steps[at].from(network)) > rank(ways_back, steps[at].to(network))
+    }
 
     link = ways_back.get(mark) else panic("the marks that have been added to a part are connected")
     steps.push(step_from(network, mark, link))
@@ -89,23 +162,52 @@ fn step_from(network: Network, mark: Size, link: Size) -> Step {
 // Searches breadth first from `start` until it finds `goal`. For each mark that it finds, it
 // returns the link that leads back toward `start`.
 fn search(network: Network, has_link: [Bool], start: Size, goal: Size) -> Map<Size, Size> {
-  claim every mark, link in result {
-    link < network.links.size and network.links[link].touches(mark)
-  }
+  claim lead_back(result, network, has_link, start)
 
-  var ways_back = Map<Size, Size>(), queue = Deque<Size>()
-  queue.push_back(start)
-  while queue.pop_front() is some(mark) {
+  var ways_back = Map<Size, Size>(), queue: List<Size> = [start], next = 0
+  while next < queue.size {
+    invariant lead_back(ways_back, network, has_link, start)
+    invariant every found in queue { found == start or ways_back.has(found) }
+
+    mark = queue[next]
+    next += 1
     for link in network.links_at[mark] {
+      invariant lead_back(ways_back, network, has_link, start)
+      invariant mark == start or ways_back.has(mark)
+      invariant every found in queue { found == start or ways_back.has(found) }
+
       neighbor = network.links[link].other_end(mark)
       if not has_link[link] or neighbor == start or ways_back.has(neighbor) { continue }
       ways_back[neighbor] = link
       if neighbor == goal { return ways_back }
-      queue.push_back(neighbor)
+      queue.push(neighbor)
     }
   }
 
   ways_back
+}
+
+// Numbers the marks in the order that the search found them, from 0 for its start.
+spec fn rank(ways_back: Map<Size, Size>, mark: Size) -> Int {
+  if ways_back.position(mark) is some(at) { at + 1 } else { 0 }
+}
+
+// Whether each way back is a link in `has_link` that leads to a mark that was found earlier.
+spec fn lead_back(
+  ways_back: Map<Size, Size>,
+  network: Network,
+  has_link: [Bool],
+  start: Size,
+) -> Bool {
+  not ways_back.has(start) and every mark, link in ways_back {
+    link < network.links.size
+      and network.links[link].touches(mark)
+      and link < has_link.size
+      and has_link[link]
+      and (network.links[link].other_end(mark) == start
+        or ways_back.has(network.links[link].other_end(mark)))
+      and rank(ways_back, network.links[link].other_end(mark)) < rank(ways_back, mark)
+  }
 }
 
 fn misclosure(network: Network, steps: [Step]) -> Int {

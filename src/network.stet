@@ -20,14 +20,17 @@ pub type Network {
   pub readonly links_at: List<List<Size>>,
 }
   claim every link in @links {
-    link.from < @fixed_heights.size and link.to < @fixed_heights.size
+    link.from < @fixed_heights.size and link.to < @fixed_heights.size and link.from != link.to
   }
   claim @links_at.size == @fixed_heights.size and lists_links(@links_at, @links)
 
-// Whether each mark's list has just the links that touch it.
+// Whether each mark's list has just the links that touch it, once each.
 spec fn lists_links(links_at: [List<Size>], links: [Link]) -> Bool {
   every mark in 0..links_at.size {
     (every index in links_at[mark] { index < links.size and links[index].touches(mark) })
+      and (every later, index in links_at[mark] {
+        every earlier in 0..later { links_at[mark][earlier] < index }
+      })
       and every index in 0..links.size {
         if links[index].touches(mark) { links_at[mark].has(index) }
       }
@@ -73,7 +76,9 @@ spec fn Link.is_copied_from(self, survey: Survey) -> Bool {
 fn used_links(survey: Survey, verdicts: [Verdict]) -> List<Link> {
   claim are_used_sections(result, survey, verdicts)
   claim every link in result {
-    link.from < survey.marks.by_id.size() and link.to < survey.marks.by_id.size()
+    link.from < survey.marks.by_id.size()
+      and link.to < survey.marks.by_id.size()
+      and link.from != link.to
   }
 
   var links = List<Link>()
@@ -88,6 +93,7 @@ fn used_links(survey: Survey, verdicts: [Verdict]) -> List<Link> {
 }
 
 fn links_by_mark(links: [Link], mark_count: Size) -> List<List<Size>> {
+  proved require every link in links { link.from != link.to }
   claim result.size == mark_count and lists_links(result, links)
 
   var links_at = List.filled(mark_count, List<Size>())

@@ -13,7 +13,7 @@ pub data Parts {
 type Search { roots: List<Size?>, order: List<Size> = [] }
 
 pub fn Parts.of(network: Network) -> Parts {
-  claim result.divides(network)
+  claim result.divides(network) and result.orders_every_mark()
 
   var search = Search { roots: List<Size?>.filled(network.mark_count(), none) }
   for mark in 0..network.mark_count() {
@@ -51,10 +51,16 @@ pub spec fn Parts.divides(self, network: Network) -> Bool {
     }
 }
 
+// Whether the order has each mark once.
+pub spec fn Parts.orders_every_mark(self) -> Bool {
+  (every mark in @order { mark < @roots.size })
+    and every mark in 0..@roots.size { @order.count_of(mark) == 1 }
+}
+
 // Searches breadth first from `root`, unless its part has already been visited.
 fn Search.visit_part(edit self, network: Network, root: Size) {
-  proved require @has_paths(network) and @has_whole_parts(network)
-  claim @has_paths(network) and @has_whole_parts(network)
+  proved require @has_paths(network) and @has_whole_parts(network) and @orders_visited_marks()
+  claim @has_paths(network) and @has_whole_parts(network) and @orders_visited_marks()
   claim @roots[root] is not none and @only_adds(old @roots, root)
 
   if @roots[root] is not none { return }
@@ -69,6 +75,7 @@ fn Search.visit_part(edit self, network: Network, root: Size) {
     mark = @order[next]
     for position, link in network.links_at[mark] {
       invariant @has_paths(network) and @only_adds(old @roots, root) and @roots[root] == root
+      invariant @orders_visited_marks()
       invariant next < @order.size and @order[next] == mark and @is_spreading(network, root, next)
       invariant every done in network.links_at[mark][..position] {
         @roots[network.links[done].other_end(mark)] is not none

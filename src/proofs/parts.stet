@@ -14,6 +14,11 @@ spec fn Search.has_whole_parts(self, network: Network) -> Bool {
     and every link in network.links { @roots[link.from] == @roots[link.to] }
 }
 
+spec fn Search.orders_visited_marks(self) -> Bool {
+  (every mark in @order { mark < @roots.size })
+    and every mark in 0..@roots.size { @order.count_of(mark) == Int(@roots[mark] is not none) }
+}
+
 // Whether the only change since `before` is that some unvisited marks were given this root.
 spec fn Search.only_adds(self, before: [Size?], root: Size) -> Bool {
   @roots.size == before.size and every mark in 0..before.size {
