@@ -80,6 +80,10 @@ pub fn adjust(survey: Survey, condition: Condition) -> Adjustment {
   claim every circuit in result.loops { circuit.is_simple(result.network) }
   claim are_independent(result.loops)
 
+  // No loop is missing: a network has this many independent loops, and can't have more.
+  claim result.loops.size
+    == result.network.links.size - result.heights.size + Parts.of(result.network).count()
+
   verdicts = survey.sections.by_id.values.map(section => condition.judge(section.tags))
   network = Network.of(survey, verdicts)
   parts = Parts.of(network)

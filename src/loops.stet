@@ -1,6 +1,6 @@
 // Finds an independent set of loops, and their misclosures.
 import ./network { Network }
-import ./parts { Parts }
+import ./parts { Parts, order_counts_parts }
 import ./survey { Meters }
 
 // One link of a loop. It's walked forward if that's from its start to its end.
@@ -66,8 +66,10 @@ spec fn Step.rise(self, network: Network) -> Int {
 // fewest links. So the loops are small, and each has a link that's in none before it.
 pub fn find_loops(network: Network, parts: Parts) -> List<Loop> {
   proved require parts.divides(network) and parts.orders_every_mark()
+  proved require parts.goes_outward(network)
   claim every circuit in result { circuit.is_loop_of(network) and circuit.is_simple(network) }
   claim are_independent(result)
+  claim result.size == network.links.size - network.mark_count() + parts.count()
 
   var loops = List<Loop>()
   var has_mark = List.filled(network.mark_count(), false)
@@ -84,8 +86,11 @@ pub fn find_loops(network: Network, parts: Parts) -> List<Loop> {
 
     invariant are_independent(loops) and stay_within(loops, has_link)
     invariant every circuit in loops { circuit.is_loop_of(network) and circuit.is_simple(network) }
+    invariant has_link.count_of(true)
+      == loops.size + at - parts.order[..at].count(other => parts.roots.get(other) == other)
 
     prove not has_mark[mark]
+    spec tree_links = has_link.count_of(true) - loops.size
     spec had_mark = has_mark
     for position, link in network.links_at[mark] {
       invariant has_mark.size == network.mark_count() and has_link.size == network.links.size
@@ -104,6 +109,11 @@ pub fn find_loops(network: Network, parts: Parts) -> List<Loop> {
         circuit.is_loop_of(network) and circuit.is_simple(network)
       }
 
+      invariant has_link.count_of(true) == loops.size + tree_links + Int(has_mark[mark])
+      invariant has_mark[mark] == any done in network.links_at[mark][..position] {
+        had_mark[network.links[done].other_end(mark)]
+      }
+
       prove not has_link[link]
       if not has_mark[network.links[link].other_end(mark)] { continue }
       if has_mark[mark] { loops.push(close_loop(network, has_link, mark, link)) }
@@ -111,8 +121,25 @@ pub fn find_loops(network: Network, parts: Parts) -> List<Loop> {
       has_mark[mark] = true
     }
 
+    prove if parts.roots[mark] == mark { not has_mark[mark] }
+    prove every earlier in 0..at { had_mark[parts.order[earlier]] }
+    prove every index, link in network.links {
+      if link.touches(mark) and had_mark[link.other_end(mark)] { has_mark[mark] }
+    } by {
+      prove network.links_at[mark].has(index)
+    }
+
+    prove every earlier in 0..at {
+      if network.are_neighbors(mark, parts.order[earlier]) { has_mark[mark] }
+    }
+
+    prove if parts.roots[mark] != mark { has_mark[mark] }
     has_mark[mark] = true
   }
+
+  proof order_counts_parts(parts)
+  prove every index in 0..has_link.size { has_link[index] }
+  prove has_link.count_of(true) == has_link.size
 
   loops
 }

@@ -109,6 +109,10 @@ pub fn Network.mark_count(self) -> Size { @fixed_heights.size }
 
 pub fn Network.is_benchmark(self, mark: Size) -> Bool { @fixed_heights[mark] is not none }
 
+pub spec fn Network.are_neighbors(self, mark: Size, other: Size) -> Bool {
+  any link in @links { link.touches(mark) and link.other_end(mark) == other }
+}
+
 pub spec data Hops { count: Int }
 
 // Whether some path of links leads from one mark to the other. A mark is connected to itself.

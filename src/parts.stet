@@ -14,6 +14,7 @@ type Search { roots: List<Size?>, order: List<Size> = [] }
 
 pub fn Parts.of(network: Network) -> Parts {
   claim result.divides(network) and result.orders_every_mark()
+  claim result.goes_outward(network)
 
   var search = Search { roots: List<Size?>.filled(network.mark_count(), none) }
   for mark in 0..network.mark_count() {
@@ -57,10 +58,31 @@ pub spec fn Parts.orders_every_mark(self) -> Bool {
     and every mark in 0..@roots.size { @order.count_of(mark) == 1 }
 }
 
+// Whether a root is the first of its part in the order, and any other mark comes after a neighbor.
+pub spec fn Parts.goes_outward(self, network: Network) -> Bool {
+  every at, mark in @order {
+    mark < @roots.size
+      and if @roots[mark] == mark {
+        every earlier in 0..at {
+          @order[earlier] < @roots.size and @roots[@order[earlier]] != mark
+        }
+      } else {
+        any earlier in 0..at { network.are_neighbors(mark, @order[earlier]) }
+      }
+  }
+}
+
+// The number of connected parts, including any mark that's on its own.
+pub spec fn Parts.count(self) -> Int {
+  range_list(0, @roots.size).count(mark => @roots.get(mark) == mark)
+}
+
 // Searches breadth first from `root`, unless its part has already been visited.
 fn Search.visit_part(edit self, network: Network, root: Size) {
   proved require @has_paths(network) and @has_whole_parts(network) and @orders_visited_marks()
   claim @has_paths(network) and @has_whole_parts(network) and @orders_visited_marks()
+  proved require @goes_outward(network)
+  claim @goes_outward(network)
   claim @roots[root] is not none and @only_adds(old @roots, root)
 
   if @roots[root] is not none { return }
@@ -75,7 +97,7 @@ fn Search.visit_part(edit self, network: Network, root: Size) {
     mark = @order[next]
     for position, link in network.links_at[mark] {
       invariant @has_paths(network) and @only_adds(old @roots, root) and @roots[root] == root
-      invariant @orders_visited_marks()
+      invariant @orders_visited_marks() and @goes_outward(network)
       invariant next < @order.size and @order[next] == mark and @is_spreading(network, root, next)
       invariant every done in network.links_at[mark][..position] {
         @roots[network.links[done].other_end(mark)] is not none
@@ -84,6 +106,7 @@ fn Search.visit_part(edit self, network: Network, root: Size) {
       neighbor = network.links[link].other_end(mark)
       proof link_extends_path(network, root, mark, link)
       if @roots[neighbor] is none {
+        prove network.are_neighbors(neighbor, @order[next])
         @roots[neighbor] = root
         @order.push(neighbor)
       }

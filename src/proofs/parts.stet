@@ -19,6 +19,19 @@ spec fn Search.orders_visited_marks(self) -> Bool {
     and every mark in 0..@roots.size { @order.count_of(mark) == Int(@roots[mark] is not none) }
 }
 
+spec fn Search.goes_outward(self, network: Network) -> Bool {
+  every at, mark in @order {
+    mark < @roots.size
+      and if @roots[mark] == mark {
+        every earlier in 0..at {
+          @order[earlier] < @roots.size and @roots[@order[earlier]] != mark
+        }
+      } else {
+        any earlier in 0..at { network.are_neighbors(mark, @order[earlier]) }
+      }
+  }
+}
+
 // Whether the only change since `before` is that some unvisited marks were given this root.
 spec fn Search.only_adds(self, before: [Size?], root: Size) -> Bool {
   @roots.size == before.size and every mark in 0..before.size {
@@ -83,4 +96,21 @@ proof fn path_stays_in_part(parts: Parts, network: Network, start: Int, end: Int
     path_stays_in_part(parts, network, start, link.from, hops - 1)
     path_stays_in_part(parts, network, start, link.to, hops - 1)
   }
+}
+
+// The order has as many marks, and as many roots, as the network.
+pub proof fn order_counts_parts(parts: Parts) {
+  require parts.orders_every_mark()
+  claim parts.order.size == parts.roots.size
+  claim parts.order.count(mark => parts.roots.get(mark) == mark) == parts.count()
+
+  marks = range_list(0, parts.roots.size)
+  order = parts.order.map(mark => Int(mark))
+  prove every mark in 0..parts.roots.size {
+    marks.count_of(mark) == 1 and order.count_of(mark) == 1
+  }
+
+  prove is_permutation(order, marks)
+  permutation_size(order, marks)
+  permutation_sum(order, marks, mark => Int(parts.roots.get(mark) == mark))
 }
