@@ -1,13 +1,10 @@
 // Works out everything that the report shows.
 import ./condition { Condition, Verdict }
 import ./least_squares
-import ./loops { Loop, are_independent, find_loops }
+import ./loops { Loop, are_independent, find_loops, levels_close_loops }
 import ./network { Link, Network }
 import ./parts { Parts, roots_tell_paths }
-import ./survey { Height, Meters, Survey }
-
-// Meters, to a hundredth of a millimeter. That's one more place than the observations have.
-pub type FineMeters = Decimal(5)
+import ./survey { FineMeters, Height, Survey }
 
 pub data Adjustment {
   verdicts: List<Verdict>,  // one for each section
@@ -84,6 +81,13 @@ pub fn adjust(survey: Survey, condition: Condition) -> Adjustment {
   claim result.loops.size
     == result.network.links.size - result.heights.size + Parts.of(result.network).count()
 
+  // The residuals close each loop exactly, in a cut-off group too, and even one that isn't
+  // reported.
+  claim every circuit in result.loops { circuit.is_closed_by(result.residuals) }
+  claim every circuit: Loop {
+    if circuit.is_loop_of(result.network) { circuit.is_closed_by(result.residuals) }
+  }
+
   verdicts = survey.sections.by_id.values.map(section => condition.judge(section.tags))
   network = Network.of(survey, verdicts)
   parts = Parts.of(network)
@@ -95,6 +99,7 @@ pub fn adjust(survey: Survey, condition: Condition) -> Adjustment {
 
   cut_off_groups = parts.cut_off_groups(network)
   residuals = network.links.map(link => levels[link.to] - levels[link.from] - fine(link.difference))
+  proof levels_close_loops(network, levels, residuals)
   loops = find_loops(network, parts)
   Adjustment { verdicts, network, heights, cut_off_groups, residuals, loops }
 }

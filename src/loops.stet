@@ -1,7 +1,9 @@
 // Finds an independent set of loops, and their misclosures.
+part proofs/loops
+
 import ./network { Network }
 import ./parts { Parts, order_counts_parts }
-import ./survey { Meters }
+import ./survey { FineMeters, Meters }
 
 // One link of a loop. It's walked forward if that's from its start to its end.
 pub data Step { link: Size, is_forward: Bool }
@@ -42,6 +44,17 @@ pub spec fn are_independent(loops: [Loop]) -> Bool {
       every step in loops[earlier].steps { step.link != circuit.steps[0].link }
     }
   }
+}
+
+// Whether the signed residuals of the loop's links cancel its misclosure exactly.
+pub spec fn Loop.is_closed_by(self, residuals: [FineMeters]) -> Bool {
+  @steps.sum(step => step.correction(residuals)) == -10 * @misclosure
+}
+
+// The signed residual, in hundredths of a millimeter.
+spec fn Step.correction(self, residuals: [FineMeters]) -> Int {
+  residual = residuals.get(@link) else return 0
+  if @is_forward { residual.units } else { -residual.units }
 }
 
 spec fn is_walk(network: Network, steps: [Step]) -> Bool {
@@ -144,12 +157,6 @@ pub fn find_loops(network: Network, parts: Parts) -> List<Loop> {
   loops
 }
 
-spec fn stay_within(loops: [Loop], has_link: [Bool]) -> Bool {
-  every circuit in loops {
-    every step in circuit.steps { step.link < has_link.size and has_link[step.link] }
-  }
-}
-
 // Returns the loop that leaves `start` by `first_link`, and comes back by links in `has_link`.
 fn close_loop(network: Network, has_link: [Bool], start: Size, first_link: Size) -> Loop {
   proved require first_link < network.links.size and network.links[first_link].touches(start)
@@ -212,29 +219,6 @@ fn search(network: Network, has_link: [Bool], start: Size, goal: Size) -> Map<Si
   }
 
   ways_back
-}
-
-// Numbers the marks in the order that the search found them, from 0 for its start.
-spec fn rank(ways_back: Map<Size, Size>, mark: Size) -> Int {
-  if ways_back.position(mark) is some(at) { at + 1 } else { 0 }
-}
-
-// Whether each way back is a link in `has_link` that leads to a mark that was found earlier.
-spec fn lead_back(
-  ways_back: Map<Size, Size>,
-  network: Network,
-  has_link: [Bool],
-  start: Size,
-) -> Bool {
-  not ways_back.has(start) and every mark, link in ways_back {
-    link < network.links.size
-      and network.links[link].touches(mark)
-      and link < has_link.size
-      and has_link[link]
-      and (network.links[link].other_end(mark) == start
-        or ways_back.has(network.links[link].other_end(mark)))
-      and rank(ways_back, network.links[link].other_end(mark)) < rank(ways_back, mark)
-  }
 }
 
 fn misclosure(network: Network, steps: [Step]) -> Int {

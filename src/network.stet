@@ -1,7 +1,7 @@
 // The marks and the used sections as a graph. Marks and sections are named by their positions in
 // the survey.
 import ./condition { Verdict }
-import ./survey { Height, Length, Survey }
+import ./survey { FineMeters, Height, Length, Survey }
 
 // A used section.
 pub data Link { section: Size, from: Size, to: Size, difference: Height, length: Length }
@@ -108,6 +108,16 @@ fn links_by_mark(links: [Link], mark_count: Size) -> List<List<Size>> {
 pub fn Network.mark_count(self) -> Size { @fixed_heights.size }
 
 pub fn Network.is_benchmark(self, mark: Size) -> Bool { @fixed_heights[mark] is not none }
+
+// Whether each link's difference plus its residual is the difference of its marks' levels.
+pub spec fn Network.has_residuals(self, levels: [FineMeters], residuals: [FineMeters]) -> Bool {
+  levels.size == @fixed_heights.size
+    and residuals.size == @links.size
+    and every index, link in @links {
+      10 * link.difference.units + residuals[index].units
+        == levels[link.to].units - levels[link.from].units
+    }
+}
 
 pub spec fn Network.are_neighbors(self, mark: Size, other: Size) -> Bool {
   any link in @links { link.touches(mark) and link.other_end(mark) == other }

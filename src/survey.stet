@@ -5,6 +5,9 @@ import idmap { Groups, Id, IdMap, NamedIdMap }
 // Meters, to a tenth of a millimeter.
 pub type Meters = Decimal(4)
 
+// Meters, to a hundredth of a millimeter. That's one more place than the observations have.
+pub type FineMeters = Decimal(5)
+
 // A height or a height difference. Nothing on Earth comes near these bounds, which keep every sum
 // exact.
 pub type Height = Meters where -100_000 <= it <= 100_000
