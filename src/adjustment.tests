@@ -1,4 +1,5 @@
 // Compares the adjustment of generated surveys with slow models that are written from the spec.
+import big { Integer }
 import decimal
 import random
 import ./survey { Height, Kilometers, Meters, Section, Tags }
@@ -132,19 +133,100 @@ fn Sample.model_heights(self) -> List<F64> {
 // Half of the last reported place, and a nanometer for the floats' own error.
 const rounding = 0.000005 + 1e-9
 
-test "the heights and residuals are those of the normal equations" {
-  sample = sample_from(u64(each(0..500)))
-  adjustment = sample.adjusted()
-  model = sample.model_heights()
+fn Sample.expect_solution(self, model: [F64]) {
+  adjustment = @adjusted()
   for mark, adjusted in adjustment.heights {
     if adjusted is some(height) { expect (F64(height) - model[mark]).abs() <= rounding }
   }
 
-  expect adjustment.residuals.size == sample.chosen_rows().size
-  for index, row in sample.chosen_rows() {
+  expect adjustment.residuals.size == @chosen_rows().size
+  for index, row in @chosen_rows() {
     residual = model[row.to] - model[row.from] - F64(row.difference)
     expect (F64(adjustment.residuals[index]) - residual).abs() <= 2 * rounding
   }
+}
+
+test "the heights and residuals are those of the normal equations" {
+  sample = sample_from(u64(each(0..500)))
+  sample.expect_solution(sample.model_heights())
+}
+
+// Lengths can be anything from a millimeter to 100,000 km, and heights anything within 100,000 m.
+// Both are often at a limit.
+fn extreme_sample_from(seed: u64) -> Sample {
+  var rng = random.stream(seed, 1), sample = sample_from(seed)
+  for edit fixed_height in sample.fixed_heights {
+    if fixed_height is not none { fixed_height = extreme_height(edit rng) }
+  }
+
+  for edit row in sample.rows {
+    row.difference = extreme_height(edit rng)
+    row.length = match rng.below(4) {
+      0 => 0.000001
+      1 => 100_000
+      else => Kilometers.units(1 + rng.below(10.pow(rng.below(12))))
+    }
+  }
+
+  sample
+}
+
+fn extreme_height(edit rng: random.Rng) -> Meters {
+  size = if rng.chance(0.25) { 1_000_000_000 } else { rng.below(10.pow(rng.below(10))) }
+  Meters.units(if rng.chance(0.5) { size } else { -size })
+}
+
+// Returns the normal equations in whole numbers, by multiplying each mark's by the lengths of all
+// its sections. The unknowns are in tenths of a millimeter, and the right side is the last column.
+fn Sample.whole_equations(self) -> List<List<Integer>> {
+  size = @fixed_heights.size
+  groups = @parts_without_benchmark()
+  List.filled_by(size, mark => {
+    var equation = List.filled(size + 1, Integer.from_int(0)), scale = Integer.from_int(1)
+    if @fixed_heights[mark] is not none or groups.any(group => group.last() == mark) {
+      equation[mark] = scale
+      equation[size] = Integer.from_int((@fixed_heights[mark] else 0).units)
+      return equation
+    }
+
+    for row in @chosen_rows() {
+      if row.from != mark and row.to != mark { continue }
+      weight = if row.to == mark { scale } else { scale.neg() }
+      equation = equation.map(term => term.mul_int(row.length.units))
+      equation[row.to] = equation[row.to].add(weight)
+      equation[row.from] = equation[row.from].sub(weight)
+      equation[size] = equation[size].add(weight.mul_int(row.difference.units))
+      scale = scale.mul_int(row.length.units)
+    }
+
+    equation
+  })
+}
+
+// Solves them by Bareiss's elimination, in which every division is exact. Only the answers are
+// rounded, to floats.
+fn Sample.exact_heights(self) -> List<F64> {
+  var matrix = @whole_equations(), divisor = Integer.from_int(1)
+  size = matrix.size
+  for pivot in 0..size {
+    for other in 0..size {
+      if other == pivot { continue }
+      matrix[other] = List.filled_by(size + 1, column => {
+        kept = matrix[other][column].mul(matrix[pivot][pivot])
+        term = kept.sub(matrix[pivot][column].mul(matrix[other][pivot]))
+        (term.div_rem_floor(divisor) else panic("every part has a held mark")).quotient
+      })
+    }
+
+    divisor = matrix[pivot][pivot]
+  }
+
+  matrix.map(row => row[size].divide_to_float(divisor.mul_int(10_000)) else panic("it's finite"))
+}
+
+test "the heights and residuals are the exact solution's, at any length or height" (seed: u64) {
+  sample = extreme_sample_from(seed)
+  sample.expect_solution(sample.exact_heights())
 }
 
 test "a mark has a height or is in one cut-off group, and never both" (seed: u64) {
