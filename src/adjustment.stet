@@ -4,7 +4,7 @@ import ./least_squares
 import ./loops { Loop, are_independent, find_loops, levels_close_loops }
 import ./network { Link, Network }
 import ./parts { Parts, roots_tell_paths }
-import ./survey { FineMeters, Height, Survey }
+import ./survey { FineMeters, Survey, fine }
 
 pub data Adjustment {
   verdicts: List<Verdict>,  // one for each section
@@ -114,14 +114,10 @@ fn levels_of(network: Network, parts: Parts) -> List<FineMeters> {
 
   var held = network.fixed_heights
   for root in parts.roots {
+    invariant every mark, fixed in network.fixed_heights { fixed is none or held[mark] == fixed }
+
     if held[root] is none { held[root] = 0 }
   }
 
-  solution = least_squares.solve(held, network.links)
-  List.filled_by(solution.size, mark => {
-    if network.fixed_heights[mark] is some(height) { return fine(height) }
-    FineMeters.from_float(solution[mark], :half_even) else panic("every part has a held mark")
-  })
+  least_squares.solve(held, network.links)
 }
-
-fn fine(height: Height) -> FineMeters { FineMeters.units(height.units * 10) }

@@ -301,3 +301,17 @@ test "a grid's loops are its squares, in whatever order its sections are listed"
   loops = Sample { fixed_heights, rows }.adjusted().loops
   expect loops.size == 25 and loops.all(square => square.steps.size == 4 and square.misclosure == 0)
 }
+
+// With no loop, nothing is adjusted, so each height is the exact sum of the differences before it.
+test "a line that climbs far beyond any real height doesn't drift" {
+  var rng = random.new(each(0..3)), fixed_heights = List<Height?>.filled(10_001, none)
+  fixed_heights[0] = 0
+  rows = List.filled_by(10_000, mark => {
+    length = Kilometers.units(10.pow(rng.below(12)))
+    Row { from: mark, to: mark + 1, difference: 99_999.9999, length }
+  })
+
+  adjustment = Sample { fixed_heights, rows }.adjusted()
+  for mark, height in adjustment.heights { expect height == FineMeters.units(mark * 9_999_999_990) }
+  expect adjustment.residuals.all(residual => residual == 0)
+}

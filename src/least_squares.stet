@@ -6,37 +6,63 @@
 // elimination on the normal equations, except that a weight is never subtracted, so it stays
 // accurate when a very short section meets a very long one.
 import ./network { Link }
-import ./survey { Height }
+import ./survey { FineMeters, Height, Meters, fine }
 
 // An estimate of how far one node is above another, in meters. That's `weighted_rise / weight`, so
 // adding two ties gives their weighted mean.
 type Tie { weight: F64 = 0, weighted_rise: F64 = 0 }
 
-// For each node, how far it is above each of its neighbors. The nodes are the marks and then the
-// datum, whose height is 0. The datum takes over the ties of every held mark.
+// For each node, how far it is above each of its neighbors, where a mark's height is counted from a
+// guess at it. The nodes are the marks and then the datum, whose height is 0. The datum takes over
+// the ties of every held mark.
 type Mesh { ties: List<Map<Size, Tie>> }
 
-// Returns the heights, in meters, that minimize the sum of each link's squared residual divided by
-// its length. `held` has the height of each mark that mustn't move, and every connected part needs
-// at least one of those.
-pub fn solve(held: [Height?], links: [Link]) -> List<F64> {
-  claim result.size == held.size
+// In meters. Floats that are larger than this could drift by 0.01 mm along a line of sections.
+const largest_accurate_offset = 100_000.0
 
-  var mesh = Mesh.of(held, links)
+// Returns the heights that minimize the sum of each link's squared residual divided by its length.
+// `held` has the height of each mark that mustn't move, and every connected part needs at least one
+// of those.
+pub fn solve(held: [Height?], links: [Link]) -> List<FineMeters> {
+  claim result.size == held.size
+  claim every mark, fixed in held {
+    if fixed is some(height) { result[mark].units == 10 * height.units }
+  }
+
+  var guesses: List<Meters> = held.map(height => height else 0)
+  var offsets = offsets_from(guesses, held, links)
+  if offsets.any(offset => offset.abs() > largest_accurate_offset) {
+    for mark, offset in offsets { guesses[mark] += rounded<Meters>(offset) }
+    offsets = offsets_from(guesses, held, links)
+  }
+
+  List.filled_by(held.size, mark => {
+    if held[mark] is some(height) { return fine(height) }
+    fine(guesses[mark]) + rounded<FineMeters>(offsets[mark])
+  })
+}
+
+fn rounded<D: Decimal>(meters: F64) -> D {
+  D.from_float(meters, :half_even) else panic("every part has a held mark")
+}
+
+// Returns how far the solution is above each guess, in meters. A held mark's guess is its height.
+fn offsets_from(guesses: [Meters], held: [Height?], links: [Link]) -> List<F64> {
+  var mesh = Mesh.of(guesses, held, links)
   removed = mesh.remove_free_marks(held)
 
-  var heights = held.map(height => F64(height else 0))
+  var offsets = List.filled(held.size, 0.0)
   for mark in reverse removed {
     var total = Tie {}
     for neighbor, tie in mesh.ties[mark] {
-      base = if neighbor == mesh.datum() { 0.0 } else { heights[neighbor] }
+      base = if neighbor == mesh.datum() { 0.0 } else { offsets[neighbor] }
       total.add(tie.weight, tie.weight * base + tie.weighted_rise)
     }
 
-    heights[mark] = total.weighted_rise / total.weight
+    offsets[mark] = total.weighted_rise / total.weight
   }
 
-  heights
+  offsets
 }
 
 fn Tie.add(edit self, weight: F64, weighted_rise: F64) {
@@ -44,14 +70,14 @@ fn Tie.add(edit self, weight: F64, weighted_rise: F64) {
   @weighted_rise += weighted_rise
 }
 
-fn Mesh.of(held: [Height?], links: [Link]) -> Mesh {
+fn Mesh.of(guesses: [Meters], held: [Height?], links: [Link]) -> Mesh {
   var mesh = Mesh { ties: List.filled(held.size + 1, Map<Size, Tie>()) }
   for link in links {
     from = if held[link.from] is none { link.from } else { mesh.datum() }
     to = if held[link.to] is none { link.to } else { mesh.datum() }
     if from == to { continue }  // A link between held marks can't move anything.
 
-    rise = F64(link.difference + (held[link.from] else 0) - (held[link.to] else 0))
+    rise = F64(guesses[link.from] + link.difference - guesses[link.to])
     weight = 1 / F64(link.length)
     mesh.ties[to].get_or_insert(from, Tie {}).add(weight, weight * rise)
     mesh.ties[from].get_or_insert(to, Tie {}).add(weight, -weight * rise)

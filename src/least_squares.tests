@@ -4,8 +4,13 @@ fn link(from: Size, to: Size, difference: Height, length: Length) -> Link {
   Link { section: 0, from, to, difference, length }
 }
 
+// Returns the heights before they're rounded, with two more places than `solve` gives.
 fn solved(held: [Height?], links: [Link]) -> List<Text> {
-  solve(held, links).map(height => height.to_fixed(7))
+  guesses: List<Meters> = held.map(height => height else 0)
+  offsets = offsets_from(guesses, held, links)
+  heights = List.filled_by(held.size, mark => (F64(guesses[mark]) + offsets[mark]).to_fixed(7))
+  expect solve(held, links).map(height => "{height}00") == heights
+  heights
 }
 
 test "a loop's misclosure is shared out in proportion to length" {

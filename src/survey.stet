@@ -8,6 +8,8 @@ pub type Meters = Decimal(4)
 // Meters, to a hundredth of a millimeter. That's one more place than the observations have.
 pub type FineMeters = Decimal(5)
 
+pub fn fine(meters: Meters) -> FineMeters { FineMeters.units(meters.units * 10) }
+
 // A height or a height difference. Nothing on Earth comes near these bounds, which keep every sum
 // exact.
 pub type Height = Meters where -100_000 <= it <= 100_000
