@@ -1,4 +1,5 @@
 // Works out everything that the report shows.
+import ./balance { is_balanced }
 import ./condition { Condition, Verdict }
 import ./least_squares
 import ./loops { Loop, are_independent, find_loops, levels_close_loops }
@@ -70,6 +71,9 @@ pub fn adjust(survey: Survey, condition: Condition) -> Adjustment {
     }
   }
 
+  // The residuals meet the conditions for least squares. This is checked on every call.
+  claim is_balanced(result.network, result.residuals)
+
   // A loop follows used sections back to its start, and adds up their signed differences.
   claim every circuit in result.loops { circuit.is_loop_of(result.network) }
 
@@ -99,6 +103,7 @@ pub fn adjust(survey: Survey, condition: Condition) -> Adjustment {
 
   cut_off_groups = parts.cut_off_groups(network)
   residuals = network.links.map(link => levels[link.to] - levels[link.from] - fine(link.difference))
+  if not is_balanced(network, residuals) { panic("the solver's answer isn't least squares") }
   proof levels_close_loops(network, levels, residuals)
   loops = find_loops(network, parts)
   Adjustment { verdicts, network, heights, cut_off_groups, residuals, loops }
