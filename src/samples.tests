@@ -1,0 +1,169 @@
+// Generated surveys, and slow models of their adjustment that are written from the spec.
+import big { Integer }
+import random
+import ./survey { Height, Kilometers, Meters }
+
+// The condition is true of a recent section, and can't decide an undated one.
+pub type Age = recent | earlier | undated
+
+pub data Row { from: Size, to: Size, difference: Meters, length: Kilometers, age: Age = :recent }
+pub data Sample { fixed_heights: List<Height?>, rows: List<Row> }
+
+// Makes a survey of up to 12 marks, which may be sparse or have many repeated sections.
+pub fn sample_from(seed: u64) -> Sample {
+  var rng = random.new(seed), sample = Sample { fixed_heights: [], rows: [] }
+  mark_count = rng.below(13)
+  for _ in 0..mark_count {
+    height = Meters.units(rng.below(2_000_000) - 500_000)
+    sample.fixed_heights.push(if rng.below(5) == 0 { height } else { none })
+  }
+
+  for _ in 0..rng.below(3 * mark_count + 1) {
+    (from, to) = (rng.below(mark_count), rng.below(mark_count))
+    if from == to { continue }
+    difference = Meters.units(rng.below(200_000) - 100_000)
+    length = Kilometers.units(10_000 + rng.below(5_000_000))
+    age: Age = match rng.below(6) {
+      0 => :earlier
+      1 => :undated
+      else => :recent
+    }
+
+    sample.rows.push(Row { from, to, difference, length, age })
+  }
+
+  sample
+}
+
+// Lengths can be anything from a millimeter to 100,000 km, and heights anything within 100,000 m.
+// Both are often at a limit.
+pub fn extreme_sample_from(seed: u64) -> Sample {
+  var rng = random.stream(seed, 1), sample = sample_from(seed)
+  for edit fixed_height in sample.fixed_heights {
+    if fixed_height is not none { fixed_height = extreme_height(edit rng) }
+  }
+
+  for edit row in sample.rows {
+    row.difference = extreme_height(edit rng)
+    row.length = match rng.below(4) {
+      0 => 0.000001
+      1 => 100_000
+      else => Kilometers.units(1 + rng.below(10.pow(rng.below(12))))
+    }
+  }
+
+  sample
+}
+
+fn extreme_height(edit rng: random.Rng) -> Meters {
+  size = if rng.chance(0.25) { 1_000_000_000 } else { rng.below(10.pow(rng.below(10))) }
+  Meters.units(if rng.chance(0.5) { size } else { -size })
+}
+
+pub fn Sample.chosen_rows(self) -> List<Row> { @rows.filter(row => row.age is :recent) }
+
+// Labels each mark with the lowest mark that the chosen sections connect it to.
+pub fn Sample.labels(self) -> List<Int> {
+  var labels = List.filled_by(@fixed_heights.size, mark => mark)
+  for _ in 0..labels.size {
+    for row in @chosen_rows() {
+      lowest = min(labels[row.from], labels[row.to])
+      labels[row.from] = lowest
+      labels[row.to] = lowest
+    }
+  }
+
+  labels
+}
+
+pub fn Sample.parts_without_benchmark(self) -> List<List<Size>> {
+  labels = @labels()
+  marks = List<Size>.filled_by(labels.size, mark => mark)
+  marks
+    .map(label => marks.filter(mark => labels[mark] == label))
+    .filter(part => not part.is_empty() and part.all(mark => @fixed_heights[mark] is none))
+}
+
+// Solves the normal equations by Gauss-Jordan elimination. It holds the benchmarks, and the last
+// mark of each cut-off group at 0.
+pub fn Sample.model_heights(self) -> List<F64> {
+  size = @fixed_heights.size
+  var matrix = List.filled(size, List.filled(size + 1, 0.0))
+  for row in @chosen_rows() {
+    for (mark, sign) in [(row.to, 1.0), (row.from, -1.0)] {
+      matrix[mark][row.to] += sign / F64(row.length)
+      matrix[mark][row.from] -= sign / F64(row.length)
+      matrix[mark][size] += sign * F64(row.difference) / F64(row.length)
+    }
+  }
+
+  for mark, fixed_height in @fixed_heights {
+    if fixed_height is none and not @parts_without_benchmark().any(part => part.last() == mark) {
+      continue
+    }
+
+    matrix[mark] = List.filled_by(size + 1, column => if column == mark { 1.0 } else { 0.0 })
+    matrix[mark][size] = F64(fixed_height else 0)
+  }
+
+  for pivot in 0..size {
+    for other in 0..size {
+      if other == pivot { continue }
+      factor = matrix[other][pivot] / matrix[pivot][pivot]
+      for column in 0..=size { matrix[other][column] -= factor * matrix[pivot][column] }
+    }
+  }
+
+  List.filled_by(size, mark => matrix[mark][size] / matrix[mark][mark])
+}
+
+// Half of the last reported place, and a nanometer for the floats' own error.
+pub const rounding = 0.000005 + 1e-9
+
+// Returns the normal equations in whole numbers, by multiplying each mark's by the lengths of all
+// its sections. The unknowns are in tenths of a millimeter, and the right side is the last column.
+fn Sample.whole_equations(self) -> List<List<Integer>> {
+  size = @fixed_heights.size
+  groups = @parts_without_benchmark()
+  List.filled_by(size, mark => {
+    var equation = List.filled(size + 1, Integer.from_int(0)), scale = Integer.from_int(1)
+    if @fixed_heights[mark] is not none or groups.any(group => group.last() == mark) {
+      equation[mark] = scale
+      equation[size] = Integer.from_int((@fixed_heights[mark] else 0).units)
+      return equation
+    }
+
+    for row in @chosen_rows() {
+      if row.from != mark and row.to != mark { continue }
+      weight = if row.to == mark { scale } else { scale.neg() }
+      equation = equation.map(term => term.mul_int(row.length.units))
+      equation[row.to] = equation[row.to].add(weight)
+      equation[row.from] = equation[row.from].sub(weight)
+      equation[size] = equation[size].add(weight.mul_int(row.difference.units))
+      scale = scale.mul_int(row.length.units)
+    }
+
+    equation
+  })
+}
+
+// Solves them by Bareiss's elimination, in which every division is exact. Only the answers are
+// rounded, to floats.
+pub fn Sample.exact_heights(self) -> List<F64> {
+  var matrix = @whole_equations(), divisor = Integer.from_int(1)
+  size = matrix.size
+  for pivot in 0..size {
+    for other in 0..size {
+      if other == pivot { continue }
+      matrix[other] = List.filled_by(size + 1, column => {
+        kept = matrix[other][column].mul(matrix[pivot][pivot])
+        term = kept.sub(matrix[pivot][column].mul(matrix[other][pivot]))
+        (term.div_rem_floor(divisor) else panic("every part has a held mark")).quotient
+      })
+    }
+
+    divisor = matrix[pivot][pivot]
+  }
+
+  matrix.map(row => row[size].divide_to_float(divisor.mul_int(10_000)) else panic("it's finite"))
+}
