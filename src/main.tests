@@ -1,5 +1,9 @@
 // These tests run the real main on a simulated machine.
+import random { Rng }
 import server/scenarios { CommandResult, run_command, write_file }
+import ./drawn_conditions { DrawnTags, draw_condition, draw_tags }
+import ./samples { Row, Sample, extreme_sample_from, rounding, sample_from }
+import ./survey { Kilometers, Meters }
 
 const marks = "mark\nBM\nA\nB\nC\nD\n"
 const benchmarks = "mark,height_m\nBM,100\n"
@@ -113,5 +117,152 @@ test "a damaged file gives a report or an error, and never a crash" (
       expect outcome.exit_code == if bytes.utf8() is none { 2 } else { 1 }
       expect outcome.stdout == "" and outcome.stderr.starts_with("adjust: {path}: ")
     }
+  })
+}
+
+// A generated survey with drawn tags, where a row's age is a drawn condition's answer for it. The
+// marks' names are in no order, so that a name can't be confused with a position.
+data Job { sample: Sample, names: List<Text>, tags: List<DrawnTags>, condition: Text }
+
+fn draw_job(edit rng: Rng) -> Job {
+  var sample = if rng.chance(0.5) {
+    sample_from(rng.next())
+  } else {
+    extreme_sample_from(rng.next())
+  }
+
+  var names = List.filled_by(sample.fixed_heights.size, mark => "m{mark}")
+  rng.shuffle(edit names)
+  condition = draw_condition(edit rng, 2)
+  tags = sample.rows.map(_ => draw_tags(edit rng))
+  for index, edit row in sample.rows {
+    row.age = match condition.answer(tags[index]) {
+      :yes => :recent
+      :no => :earlier
+      :unknown => :undated
+    }
+  }
+
+  Job { sample, names, tags, condition: condition.text() }
+}
+
+// Writes the columns in any order.
+fn write_csv(edit rng: Rng, path: Str, header: Str, rows: [List<Text>]) {
+  columns: List<Text> = header.split(',').map(name => "{name}")
+  var order = List.filled_by(columns.size, column => column), text = ""
+  rng.shuffle(edit order)
+  for row in [columns] + rows { text.add(order.map(column => row[column]).join(",") + "\n") }
+  write_file(path, text)
+}
+
+fn Job.write_files(self, edit rng: Rng) {
+  var benchmark_rows = List<List<Text>>(), section_rows = List<List<Text>>()
+  for mark, fixed_height in @sample.fixed_heights {
+    if fixed_height is some(height) { benchmark_rows.push([@names[mark], "{height}"]) }
+  }
+
+  for index, row in @sample.rows {
+    tags = @tags[index]
+    var cells = @section_cells(index) + ["{row.difference}", "{row.length}"]
+    cells.append([tags.epoch?.text else "", tags.instrument else "", tags.observer else ""])
+    section_rows.push(cells)
+  }
+
+  rng.shuffle(edit benchmark_rows)
+  write_csv(edit rng, "m.csv", "mark", @names.map(name => [name]))
+  write_csv(edit rng, "b.csv", "mark,height_m", benchmark_rows)
+  write_csv(edit rng, "s.csv", sections.lines()[0], section_rows)
+  write_file("c.txt", @condition)
+}
+
+fn Job.section_cells(self, index: Size) -> List<Text> {
+  ["s{index}", @names[@sample.rows[index].from], @names[@sample.rows[index].to]]
+}
+
+// Returns the words in each row of the report's table that has this title.
+fn printed_rows(report: Str, title: Str) -> List<List<Text>> {
+  printed = report.split_text("\n\n").first_where(part => part.starts_with(title))
+    else panic("the report has every table")
+  lines = printed.lines()
+  lines[min(2, lines.size)..].map(line => line.words().map(word => "{word}"))
+}
+
+fn number(text: Str) -> F64 { text.to_float() else panic("{text} isn't a number") }
+
+fn Job.expect_marks(self, report: Str, exact: [F64]) {
+  var groups = List<List<Text>>(), heights = printed_rows(report, "Adjusted heights")
+  for index, group in @sample.parts_without_benchmark() {
+    for mark in group { groups.push(["{index + 1}", @names[mark]]) }
+  }
+
+  expect printed_rows(report, "Cut-off groups") == groups
+  for mark, name in @names {
+    if groups.any(row => row[1] == name) { continue }
+    printed = heights.remove(0)
+    expect printed[0] == name and (number(printed[1]) - exact[mark]).abs() <= rounding
+    expect printed[2..].join(" ") == if @sample.fixed_heights[mark] is none { "" } else { "held" }
+  }
+
+  expect heights.is_empty()
+}
+
+fn Job.expect_sections(self, report: Str, exact: [F64]) {
+  var used = printed_rows(report, "Residuals"), undecided = printed_rows(report, "Undecided")
+  excluded = @sample.rows.count(row => row.age is :earlier)
+  expect report.lines()[1]
+    == "Sections: {used.size} used, {excluded} excluded, {undecided.size} undecided"
+  for index, row in @sample.rows {
+    if row.age is :undated {
+      (printed, tags) = (undecided.remove(0), @tags[index])
+      expect printed[..3] == @section_cells(index)
+      expect printed[3].to_float() == tags.epoch.map(year => number(year.text))
+      expect printed[4..] == [tags.instrument else "(blank)", tags.observer else "(blank)"]
+    } else if row.age is :recent {
+      printed = used.remove(0)
+      expect printed[..3] == @section_cells(index)
+      expect Meters.read(printed[3]) == row.difference and Kilometers.read(printed[4]) == row.length
+      residual = exact[row.to] - exact[row.from] - F64(row.difference)
+      expect (number(printed[5]) / 1000 - residual).abs() <= 2 * rounding
+      is_cut_off = @sample.parts_without_benchmark().any(group => group.has(row.from))
+      expect printed[6..].join(" ") == if is_cut_off { "cut off" } else { "" }
+    }
+  }
+
+  expect used.is_empty() and undecided.is_empty()
+}
+
+fn Job.expect_loops(self, report: Str) {
+  loops = printed_rows(report, "Loop misclosures")
+  expect loops.size == @sample.chosen_rows().size - @names.size + Set.of(@sample.labels()).size
+  for printed in loops {
+    var misclosure: Meters = 0, length: Kilometers = 0
+    for at in 4..printed.size by 2 {
+      step = printed[at]  // such as [-s12]
+      row = @sample.rows[step[3..step.size - 1].to_int() else panic("{step} isn't a section")]
+      (from, to, sign) = if step[1] == '+' { (row.from, row.to, 1) } else { (row.to, row.from, -1) }
+      expect row.age is :recent
+        and printed[at - 1] == @names[from]
+        and printed[at + 1] == @names[to]
+      misclosure += row.difference * sign
+      length += row.length
+    }
+
+    expect printed.size > 6 and printed.last() == printed[3]
+    expect printed[1].to_int() == misclosure.units and Kilometers.read(printed[2]) == length
+  }
+}
+
+test "the report on drawn files and a drawn condition agrees with the models" (seed: u64)
+    with scenarios {
+  var rng = random.new(seed)
+  job = draw_job(edit rng)
+  exact = job.sample.exact_heights()
+  with_tool(() => {
+    job.write_files(edit rng)
+    outcome = run_command(arguments)
+    expect outcome.exit_code == 0 and outcome.stderr == ""
+    job.expect_marks(outcome.stdout, exact)
+    job.expect_sections(outcome.stdout, exact)
+    job.expect_loops(outcome.stdout)
   })
 }
