@@ -88,17 +88,18 @@ pub fn find_loops(network: Network, parts: Parts) -> List<Loop> {
   var has_mark = List.filled(network.mark_count(), false)
   var has_link = List.filled(network.links.size, false)
   for at, mark in parts.order {
-    invariant has_mark.size == network.mark_count() and has_link.size == network.links.size
     invariant every other in 0..has_mark.size {
       has_mark[other] == (parts.order[..at].count_of(other) > 0)
     }
 
+    // A link is added with the later of its two marks.
     invariant every index, link in network.links {
       has_link[index] == (has_mark[link.from] and has_mark[link.to])
     }
 
     invariant are_independent(loops) and stay_within(loops, has_link)
-    invariant every circuit in loops { circuit.is_loop_of(network) and circuit.is_simple(network) }
+
+    // Each mark but a root takes one link to join its part, and every other link closes a loop.
     invariant has_link.count_of(true)
       == loops.size + at - parts.order[..at].count(other => parts.roots.get(other) == other)
 
@@ -106,7 +107,6 @@ pub fn find_loops(network: Network, parts: Parts) -> List<Loop> {
     spec tree_links = has_link.count_of(true) - loops.size
     spec had_mark = has_mark
     for position, link in network.links_at[mark] {
-      invariant has_mark.size == network.mark_count() and has_link.size == network.links.size
       invariant every other in 0..has_mark.size {
         other == mark or has_mark[other] == had_mark[other]
       }
@@ -118,10 +118,6 @@ pub fn find_loops(network: Network, parts: Parts) -> List<Loop> {
       }
 
       invariant are_independent(loops) and stay_within(loops, has_link)
-      invariant every circuit in loops {
-        circuit.is_loop_of(network) and circuit.is_simple(network)
-      }
-
       invariant has_link.count_of(true) == loops.size + tree_links + Int(has_mark[mark])
       invariant has_mark[mark] == any done in network.links_at[mark][..position] {
         had_mark[network.links[done].other_end(mark)]
@@ -134,7 +130,6 @@ pub fn find_loops(network: Network, parts: Parts) -> List<Loop> {
       has_mark[mark] = true
     }
 
-    prove if parts.roots[mark] == mark { not has_mark[mark] }
     prove every earlier in 0..at { had_mark[parts.order[earlier]] }
     prove every index, link in network.links {
       if link.touches(mark) and had_mark[link.other_end(mark)] { has_mark[mark] }
@@ -142,17 +137,13 @@ pub fn find_loops(network: Network, parts: Parts) -> List<Loop> {
       prove network.links_at[mark].has(index)
     }
 
-    prove every earlier in 0..at {
-      if network.are_neighbors(mark, parts.order[earlier]) { has_mark[mark] }
-    }
-
-    prove if parts.roots[mark] != mark { has_mark[mark] }
+    // Only a root had no link to an earlier mark.
+    prove has_mark[mark] == (parts.roots[mark] != mark)
     has_mark[mark] = true
   }
 
   proof order_counts_parts(parts)
   prove every index in 0..has_link.size { has_link[index] }
-  prove has_link.count_of(true) == has_link.size
 
   loops
 }

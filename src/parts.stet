@@ -106,7 +106,6 @@ fn Search.visit_part(edit self, network: Network, root: Size) {
       neighbor = network.links[link].other_end(mark)
       proof link_extends_path(network, root, mark, link)
       if @roots[neighbor] is none {
-        prove network.are_neighbors(neighbor, @order[next])
         @roots[neighbor] = root
         @order.push(neighbor)
       }

@@ -111,6 +111,5 @@ pub proof fn order_counts_parts(parts: Parts) {
   }
 
   prove is_permutation(order, marks)
-  permutation_size(order, marks)
   permutation_sum(order, marks, mark => Int(parts.roots.get(mark) == mark))
 }
