@@ -13,16 +13,16 @@
 3. The cut-off groups are the connected parts of the used sections that contain no benchmark.
 4. A benchmark never moves.
 5. The heights are the weighted least-squares solution, and a section's difference plus its residual is the difference of the reported heights.
-6. A loop follows used sections back to its start, and its misclosure is the exact sum of their signed differences, in whole tenths of a millimeter.
-7. No section or benchmark refers to a mark that doesn't exist.
+6. A loop follows used sections back to its start, without repeating one, and its misclosure is the exact sum of their signed differences, in whole tenths of a millimeter.
+7. No section or benchmark refers to a mark that doesn't exist. A section runs between the marks that its row names, in that direction, and a benchmark's height belongs to the mark that its row names.
 
 ## Other rules
 - A condition is refused if it names something that isn't a tag, or compares different kinds, as `epoch = '2019'` does. So a typo can't leave every section undecided.
-- Each comparison with a blank tag is unknown by itself. `unknown or true` is true and `unknown and false` is false, but `observer = 'Kim' or observer != 'Kim'` is undecided.
+- Each comparison with a blank tag is unknown by itself. `unknown or true` is true and `unknown and false` is false, but `observer = 'Kim' or observer != 'Kim'` is undecided. So are `observer like '%'` and `observer in ()`.
 - Names and tags are case-sensitive, and spaces around a cell are dropped. A name can't be blank, and neither can hold a control character.
 - A mark, a benchmark or a section's name can't be listed twice. Two marks can have any number of sections, but a section can't start and end at one mark.
 - Every row has to be valid, even one that the condition would exclude. The first mistake stops the run, and no report is printed.
-- A height or a difference is within ±100,000 m. A length is above 0 and at most 100,000 km, with at most six decimal places.
+- A benchmark's height or a difference is within ±100,000 m, though an adjusted height needn't be. A length is above 0 and at most 100,000 km, with at most six decimal places.
 - Heights are rounded to 0.01 mm, and residuals are worked out from the rounded heights, so they close every loop exactly.
 - Marks and sections are reported in the order of their files, and groups in the order of their first marks. Excluded sections are only counted.
 - The loops are one independent set, of which every other loop is a combination. They tend to be small, but needn't be the smallest, and may change if the files' rows are reordered.

@@ -35,15 +35,25 @@ It can use `=`, `!=`, `<`, `<=`, `>`, `>=` and `in`, and on text `contains`, `st
 A network of a million marks, in lines between 10,000 junctions, takes about 7 seconds and 1.1 GB. Dense meshes are slower: a full grid of 100,000 marks takes 16 seconds, and 5,000 marks joined at random by 15,000 sections take a minute.
 
 ## What's proved, and what's tested
-These are proved of the results, for every survey on which the adjustment finishes:
+These are **proved** of storing a row, once its cells have been read:
+- A section is stored under its name, with its difference, length and tags, from the mark that `from` names to the one that `to` names. A benchmark's height goes to the mark that it names. No other mark or section changes.
+- The survey refuses a row only if it repeats a name, names a mark that doesn't exist, or starts and ends at one mark, and it always refuses those.
+- Every stored section has both its ends, and they're two different marks that exist.
+
+These are **proved** of the results, for every stored survey on which the adjustment finishes:
 - Every mark has a height or is in exactly one cut-off group, and never both. It has a height exactly when used sections connect it to a benchmark, and each cut-off group is one whole connected part.
-- A section is used, once, exactly when the condition evaluates to true for it, and is undecided exactly when the condition gives no answer. Reading and evaluating the condition are only tested.
+- A section is used, once, exactly when the program evaluates the condition to true for it, and is undecided exactly when that gives no answer. Reading and evaluating the condition are only tested.
 - A benchmark keeps its height.
 - Where a section's marks have heights, its difference plus its residual is exactly the difference of those heights.
-- Each loop follows used sections back to its start, and its misclosure is the sum of their signed differences.
-- Every stored section has both its ends, and they're marks that exist.
+- Each loop follows used sections back to its start, without repeating a section or a mark, and its misclosure is the sum of their signed differences.
+- The loops are independent, since each has a section that's in none before it. None is missing: there are as many as the used sections, minus the marks, plus the connected parts, which is the most that a network can have.
+- The residuals cancel the misclosure of every loop exactly, in a cut-off group too, and even of a loop that isn't reported.
 
-These are only tested:
-- The heights and residuals are the least-squares solution. They're compared with a plain solver on generated surveys, and checked on one of 100,000 marks.
-- The loops are independent, and none is missing.
-- Reading the files, printing the report, and that the program finishes without a crash.
+This is **checked on every run**, and it's proved that no result skips the check:
+- The residuals meet the conditions for least squares. At each mark that isn't a benchmark, even a cut-off one, the weighted mean of the signed residuals is within 0.0101 mm of zero. If it isn't, the program stops with exit code 101 and prints no report. The check itself is only tested. It looks at one mark at a time, so it can miss an error that builds up slowly along a line, or that moves marks together which much shorter sections join.
+
+These are **only tested**:
+- What a condition means. Drawn conditions, with every operator and with tags that may be blank, are compared with a plain account of true, false and undecided.
+- That each height is the least-squares solution, rounded to 0.01 mm. Surveys of up to 12 marks are compared with an exact solver, over the whole range of lengths, heights and differences. There's also a line of 10,000 sections, and a network of 100,000 marks. The solver uses floats, so a loop that fails to close by around a million kilometers can leave the last digits wrong.
+- Reading the files and printing the report. Drawn files go through the whole command, and each printed table is compared with plain models.
+- That the program finishes without a crash.
