@@ -87,6 +87,25 @@ test "a missing file or option exits with 2" with scenarios {
   })
 }
 
+test "a tag is chosen by how it reads, and not by what can't be seen in it" with scenarios {
+  (tag, quoted, counts) = each(
+    ("DL-2\u{a0}", "DL-2", "0 used, 1 excluded, 0 undecided"),
+    ("\u{a0}", "DL-2", "0 used, 0 excluded, 1 undecided"),
+    ("DL\u{a0}2", "DL 2", "0 used, 1 excluded, 0 undecided"),
+    ("DL-2\u{200b}", "DL-2", "0 used, 1 excluded, 0 undecided"),
+    ("DL-2", "DL-\u{ad}2", "0 used, 1 excluded, 0 undecided"),
+    ("Mu\u{308}ller", "M\u{fc}ller", "0 used, 1 excluded, 0 undecided"),
+    ("M\u{fc}ller", "Mu\u{308}ller", "0 used, 1 excluded, 0 undecided"),
+    ("M\u{fc}ller", "Muller", "1 used, 0 excluded, 0 undecided"),
+  )
+
+  with_tool(() => {
+    write_file("s.csv", "{sections.lines()[0]}\ns1,BM,A,1,1,2019,{tag},Kim\n")
+    write_file("c.txt", "instrument != '{quoted}'")
+    expect (tag, run_command(arguments).stdout.lines()[1]) == (tag, "Sections: {counts}")
+  })
+}
+
 test "a survey with no marks has an empty report" with scenarios {
   with_tool(() => {
     for (path, text) in [("m.csv", marks), ("b.csv", benchmarks), ("s.csv", sections)] {
