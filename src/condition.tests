@@ -62,6 +62,22 @@ test "a mistake in the condition is refused" {
   expect problem(" \n") == "the filter is blank. To let every row through, write true"
 }
 
+// Otherwise `instrument != 'DL-2 '` would choose every section that was measured with DL-2.
+test "text is refused if a space or a control character keeps it from matching any tag" {
+  template =
+    each("instrument != 'X'", "'X' = observer", "observer not in ('Kim', 'X')", "observer like 'X'")
+  for code in 0..0x10000 {
+    c = Char.of(u32(code)) else continue
+    if not c.is_space() and not c.is_unsafe_to_print() { continue }
+    for text in ["{c}DL-2", "DL-2{c}"] {
+      expect (code, problem(template.replace("X", text)).contains("no tag can")) == (code, true)
+    }
+  }
+
+  expect problem("observer like 'Kim\n  Lee'").contains("no tag can")
+  expect problem("observer = 'Kim Lee' or observer starts_with 'Kim '") == "accepted"
+}
+
 table Word | text: Str {
   epoch    | "epoch"
   observer | "observer"

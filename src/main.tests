@@ -1,6 +1,7 @@
 // These tests run the real main on a simulated machine.
 import random { Rng }
-import server/scenarios { CommandResult, run_command, write_file }
+import unicode
+import server/scenarios { CommandResult, read_file, run_command, write_file }
 import ./drawn_conditions { DrawnTags, draw_condition, draw_tags }
 import ./samples { Row, Sample, extreme_sample_from, rounding, sample_from }
 import ./survey { Kilometers, Meters }
@@ -283,5 +284,53 @@ test "the report on drawn files and a drawn condition agrees with the models" (s
     job.expect_marks(outcome.stdout, exact)
     job.expect_sections(outcome.stdout, exact)
     job.expect_loops(outcome.stdout)
+  })
+}
+
+// Draws any character that has this Unicode property, with the same chance for each of its ranges.
+fn draw_char(edit rng: Rng, property: Str) -> Char {
+  ranges = unicode.property_ranges(property) else panic("{property} is a property")
+  at = 2 * rng.below(ranges.size / 2)
+  code = ranges[at] + rng.below(ranges[at + 1] - ranges[at] + 1)
+  Char.of(u32(code)) else panic("{code} is a character")
+}
+
+// Returns a file that reads the same, but has other kinds of space, invisible characters and
+// accents that are characters of their own. A CSV file also gets spaces around its cells.
+fn disguised(edit rng: Rng, text: Str, is_csv: Bool) -> Text {
+  var written = ""
+  for c in text.chars {
+    is_padded = is_csv and c is ',' | '\n' and rng.chance(0.2)
+    if is_padded { written.push_char(draw_char(edit rng, "Zs")) }
+    if c == ' ' {
+      written.push_char(draw_char(edit rng, "Zs"))
+    } else {
+      written.add(if rng.chance(0.5) { unicode.nfd("{c}") } else { "{c}" })
+    }
+
+    if is_padded and c == ',' { written.push_char(draw_char(edit rng, "Zs")) }
+
+    // After other letters, some of these change how the letter is drawn.
+    if Int(c) < 128 and rng.chance(0.05) {
+      invisible = draw_char(edit rng, "Default_Ignorable_Code_Point")
+      if not invisible.is_unsafe_to_print() { written.push_char(invisible) }
+    }
+  }
+
+  written
+}
+
+test "files that read the same give the same report" (seed: u64) with scenarios {
+  var rng = random.new(seed)
+  job = draw_job(edit rng)
+  with_tool(() => {
+    job.write_files(edit rng)
+    plain = run_command(arguments)
+    for path in ["m.csv", "b.csv", "s.csv", "c.txt"] {
+      text = read_file(path) else panic("the job wrote it")
+      write_file(path, disguised(edit rng, text, path != "c.txt"))
+    }
+
+    expect plain.exit_code == 0 and run_command(arguments) == plain
   })
 }
