@@ -1,6 +1,7 @@
 // The saved condition, which chooses sections by their tags.
 import filters { Comparison, Filter, Name, Operand, Value }
 import ./input { BadInput }
+import ./spelling
 import ./survey { Tags }
 
 pub type Verdict = used | excluded | undecided
@@ -21,7 +22,7 @@ table Tag    | kind: Kind {
 }
 
 pub fn Condition.parse(saved: Str) -> Condition {
-  text = saved.trim_prefix("\u{feff}").trim()
+  text = spelling.normalized(saved).trim()
   filter = filters.parse(text) catch e { fail BadInput { message: e.public_message() } }
   Condition { text, filter: prepared(filter) }
 }
@@ -87,6 +88,20 @@ fn check_comparable(left: Operand, comparison: Comparison, right: Operand) {
 
   if comparison is :contains | :starts_with | :like and kind is not :text {
     fail BadInput { message: "{comparison.name} is for text, and not for {describe(left)}" }
+  }
+
+  if left is :value(:text(text)) { check_quoted(text, comparison) }
+  if right is :value(:text(text)) { check_quoted(text, comparison) }
+}
+
+// Refuses text such as 'DL-2 ', which looks like a tag but differs from every one.
+fn check_quoted(text: Str, comparison: Comparison) {
+  if text.char_list().any(c => c.is_unsafe_to_print()) {
+    fail BadInput { message: "quoted text has a control character, which no tag can have" }
+  }
+
+  if comparison is :equal | :like and text.trim() != text {
+    fail BadInput { message: "'{text}' starts or ends with a space, which no tag can" }
   }
 }
 

@@ -1,6 +1,7 @@
 // Reads the survey's three CSV files.
 import csv
 import decimal
+import ./spelling
 import ./survey { Height, Length, Section, Survey, Tags }
 
 // A control character can't be shown, so two such names could look alike in the report.
@@ -70,7 +71,8 @@ fn SectionRow.add_to(self, edit survey: Survey) {
   survey.add_section(@section, @from, @to, section)
 }
 
-fn each_row<Row: csv.Csv + Owned>(text: Str, add: fn(Row) fails survey.Refusal) {
+fn each_row<Row: csv.Csv + Owned>(file: Str, add: fn(Row) fails survey.Refusal) {
+  text = spelling.normalized(file)
   var reader = csv.named_reader(text, ',') catch e { fail BadInput { message: "{e}" } }
 
   // Without this, a file that lacks its header would lose its only row in silence.
