@@ -88,6 +88,15 @@ test "a missing file or option exits with 2" with scenarios {
   })
 }
 
+test "a second file for one option is refused, so that the first isn't ignored" with scenarios {
+  option = each("--marks m.csv", "--benchmarks b.csv", "--sections s.csv", "--condition c.txt")
+  with_tool(() => {
+    outcome = run_command("{arguments} {option}")
+    expect outcome.exit_code == 2 and outcome.stdout == ""
+    expect outcome.stderr.contains("{option.cut(' ').0} was given twice")
+  })
+}
+
 test "a tag is chosen by how it reads, and not by what can't be seen in it" with scenarios {
   (tag, quoted, counts) = each(
     ("DL-2\u{a0}", "DL-2", "0 used, 1 excluded, 0 undecided"),
