@@ -5,7 +5,7 @@
     out/adjust --marks example/marks.csv --benchmarks example/benchmarks.csv \
       --sections example/sections.csv --condition example/recent.txt
 
-That prints [example/report.txt](example/report.txt). The exit code is 0 for a report, even one with cut-off groups, 1 for a mistake in a file, 2 for a wrong option or a file that can't be read as UTF-8, and 3 if the report couldn't be written.
+That prints [example/report.txt](example/report.txt). The exit code is 0 for a report, even one with cut-off groups, 1 for a mistake in a file, 2 for a wrong or repeated option or a file that can't be read as UTF-8, and 3 if the report couldn't be written.
 
 ## The files
 Three are CSV, with a header. Columns can be in any order, and others are ignored.

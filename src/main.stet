@@ -53,7 +53,7 @@ fn run(options: Options) {
 }
 
 fn main() -> u8 {
-  options = cli.read<Options>("adjust") catch e { return cli.report(e) }
+  options = cli.read<Options>("adjust", reject_repeats: true) catch e { return cli.report(e) }
   run(options) catch failure {
     return io.report(failure.exit_code, "adjust: {system.unquoted_line(failure.message)}")
   }
