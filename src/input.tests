@@ -20,6 +20,12 @@ test "reads columns in any order, with spaces, extra columns and a byte-order ma
   expect survey.marks.by_id.values.map(mark => mark.fixed_height) == [some(-12.5), none]
 }
 
+test "columns that are ignored can share a name" {
+  var survey = Survey.new()
+  add_marks(edit survey, "note,mark,note\nbolt,A,north wall\n")
+  expect survey.mark_name(0) == "A"
+}
+
 test "a blank tag wasn't recorded" {
   var survey = two_marks()
   add_sections(edit survey, header + "s,B,A,+1.2345,0.8,2019.5,DL-2,Kim\nt,A,B,-1,2,, ,\"\"\n")
