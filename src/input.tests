@@ -1,3 +1,5 @@
+import random { Rng }
+
 const header = "section,from,to,difference_m,length_km,epoch,instrument,observer\n"
 
 fn two_marks() -> Survey {
@@ -59,4 +61,56 @@ test "a bad row is refused, with its line" {
     == "section: can't have a control character, on line 2"
   expect section_problem("s,A,B,1,1\n")
     == "a row has a different number of cells than the header, on line 2"
+}
+
+const other_names: List<Text> = ["note", " note", "", " ", "Mark", "height", "a, b"]
+const other_cells: List<Text> = ["", "x", "7", "a, b", "6\" bolt", "one\n\ntwo, \"three\" ,\r\n"]
+
+fn pick(edit rng: Rng, texts: [Text]) -> Text { rng.choice(texts) else panic("there's a choice") }
+
+// Writes the rows as CSV, with up to four other columns among theirs.
+fn with_other_columns(edit rng: Rng, take rows: List<List<Text>>) -> Text {
+  for _ in 0..rng.below(5) {
+    at = rng.below(rows[0].size + 1)
+    for index, edit row in rows {
+      row.insert(
+        at,
+        if index == 0 { pick(edit rng, other_names) } else { pick(edit rng, other_cells) },
+      )
+    }
+  }
+
+  line_ending = pick(edit rng, ["\n", "\r\n", "\n\n"])
+  rows.map(row => row.map(cell => written(edit rng, cell)).join(",")).join(line_ending)
+}
+
+fn written(edit rng: Rng, cell: Str) -> Text {
+  is_quoted = cell.has(',') or cell.has('"') or rng.chance(0.25)
+  if is_quoted { "\"{cell.replace("\"", "\"\"")}\"" } else { cell }
+}
+
+test "other columns make no difference to what's read" (seed: u64) {
+  var rng = random.new(seed), survey = Survey.new()
+  add_marks(edit survey, with_other_columns(edit rng, [["mark"], ["A"], ["B, north"]]))
+  benchmarks: List<List<Text>> = [["mark", "height_m"], ["B, north", "2"], ["A", "1"]]
+  add_benchmarks(edit survey, with_other_columns(edit rng, benchmarks))
+  expect survey.mark_name(0) == "A" and survey.mark_name(1) == "B, north"
+  expect survey.marks.by_id.values.map(mark => mark.fixed_height) == [some(1), some(2)]
+}
+
+test "a column that's read can't be there twice" {
+  var survey = two_marks()
+  repeated = each("height_m", " height_m", "mark")
+  expect add_benchmarks(edit survey, "mark,height_m,{repeated}\nA,1,2\n") fails BadInput { .. }
+}
+
+test "a broken file is refused, with its line" {
+  (rows, problem) = each(
+    ("t,A,B,1,1,,,\"Kim\nu,A,B,1,1,,,\n", "a quote isn't closed, on line 3"),
+    ("t,A,B,1,1,,,K\"im\n", "an unquoted cell contains a quote, on line 3"),
+    ("\nt,A,B,1,1,,,,\n", "a row has a different number of cells than the header, on line 4"),
+    ("t,A,B,1,1,,,\ru,A,B,1,1,,,\n", "a CR isn't followed by an LF, on line 3"),
+  )
+
+  expect section_problem("s,A,B,1,1,,,\n" + rows).starts_with(problem)
 }
