@@ -73,26 +73,51 @@ fn SectionRow.add_to(self, edit survey: Survey) {
 
 fn each_row<Row: csv.Csv + Owned>(file: Str, add: fn(Row) fails survey.Refusal) {
   text = spelling.normalized(file)
-  var reader = csv.named_reader(text, ',') catch e { fail BadInput { message: "{e}" } }
 
-  // Without this, a file that lacks its header would lose its only row in silence.
-  for column in csv.column_names<Row>() {
-    if not reader.names.any(name => name.trim() == column) {
-      fail BadInput { message: "the header has no column called {column}" }
-    }
-  }
+  // Columns that are ignored may share a name, and `check_header` sees to the rest.
+  var reader = csv.named_line_reader_with(csv.Options {
+    header_rules: csv.HeaderRules { duplicate_names: :first },
+    max_row_bytes: text.size + 1,  // The file is already in memory, so a row needs no limit.
+  })
 
+  var has_header = false
   {
-    while reader.next() {
-      add(reader.decode<Row>(csv.RecordOptions { trim_cells: true }))
+    for line in text.lines() {
+      match reader.add_line(line) {
+        :row => add(reader.decode<Row>(csv.RecordOptions { trim_cells: true }))
+        :invalid(kind) => fail csv.ParseError { line: reader.error_line(), kind }
+        :need_input if not has_header and not reader.names.is_empty() => {
+          check_header(reader.names, csv.column_names<Row>())
+          has_header = true
+        }
+        :need_input => {}
+      }
     }
+
+    if reader.end() is :invalid(kind) { fail csv.ParseError { line: reader.error_line(), kind } }
+    if not has_header { check_header([], csv.column_names<Row>()) }
   } catch e {
     message = match e {
+      BadInput(problem) => problem.message
       survey.Refusal(refusal) => "{refusal}, on line {reader.line}"
       csv.ParseError(problem) => "{problem}"
       csv.RecordError(problem) => "{problem}"
     }
 
     fail BadInput { message }
+  }
+}
+
+// Without this, a file that lacks its header would lose its only row in silence.
+fn check_header(names: [Text], columns: [Text]) {
+  for column in columns {
+    count = names.count(name => name.trim() == column)
+    if count == 0 {
+      fail BadInput { message: "the header has no column called {column}" }
+    }
+
+    if count > 1 {
+      fail BadInput { message: "the header has {count} columns called {column}" }
+    }
   }
 }
