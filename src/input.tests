@@ -28,6 +28,18 @@ test "columns that are ignored can share a name" {
   expect survey.mark_name(0) == "A"
 }
 
+test "spaces around a quoted cell are dropped" {
+  var survey = two_marks()
+  add_sections(edit survey, header + "s, A, B, 1, 1, 2019, \"DL-2\" , \"Kim, J.\"\n")
+  tags = survey.sections.by_id.values[0].tags
+  expect tags.instrument == "DL-2" and tags.observer == "Kim, J."
+}
+
+test "ditto marks after spaces don't turn the row between them into a note" {
+  var survey = Survey.new()
+  expect add_marks(edit survey, "mark, note\nA, bolt\nB, \"\nC, \"\n") fails BadInput { .. }
+}
+
 test "a blank tag wasn't recorded" {
   var survey = two_marks()
   add_sections(edit survey, header + "s,B,A,+1.2345,0.8,2019.5,DL-2,Kim\nt,A,B,-1,2,, ,\"\"\n")
