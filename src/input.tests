@@ -77,10 +77,12 @@ test "a bad row is refused, with its line" {
 
 const other_names: List<Text> = ["note", " note", "", " ", "Mark", "height", "a, b"]
 const other_cells: List<Text> = ["", "x", "7", "a, b", "6\" bolt", "one\n\ntwo, \"three\" ,\r\n"]
+const spaces: List<Text> = ["", "", " ", "\t ", "\u{a0}"]
 
 fn pick(edit rng: Rng, texts: [Text]) -> Text { rng.choice(texts) else panic("there's a choice") }
 
-// Writes the rows as CSV, with up to four other columns among theirs.
+// Writes the rows as CSV, with up to four other columns among theirs. A row that's on one line gets
+// spaces around its cells.
 fn with_other_columns(edit rng: Rng, take rows: List<List<Text>>) -> Text {
   for _ in 0..rng.below(5) {
     at = rng.below(rows[0].size + 1)
@@ -93,15 +95,22 @@ fn with_other_columns(edit rng: Rng, take rows: List<List<Text>>) -> Text {
   }
 
   line_ending = pick(edit rng, ["\n", "\r\n", "\n\n"])
-  rows.map(row => row.map(cell => written(edit rng, cell)).join(",")).join(line_ending)
+  lines = rows.map(row => {
+    is_one_line = not row.any(cell => cell.has('\n'))
+    row.map(cell => written(edit rng, cell, is_one_line)).join(",")
+  })
+
+  lines.join(line_ending)
 }
 
-fn written(edit rng: Rng, cell: Str) -> Text {
+fn written(edit rng: Rng, cell: Str, is_padded: Bool) -> Text {
   is_quoted = cell.has(',') or cell.has('"') or rng.chance(0.25)
-  if is_quoted { "\"{cell.replace("\"", "\"\"")}\"" } else { cell }
+  text = if is_quoted { "\"{cell.replace("\"", "\"\"")}\"" } else { cell }
+  if not is_padded { return text }
+  pick(edit rng, spaces) + text + pick(edit rng, spaces)
 }
 
-test "other columns make no difference to what's read" (seed: u64) {
+test "other columns and spaces make no difference to what's read" (seed: u64) {
   var rng = random.new(seed), survey = Survey.new()
   add_marks(edit survey, with_other_columns(edit rng, [["mark"], ["A"], ["B, north"]]))
   benchmarks: List<List<Text>> = [["mark", "height_m"], ["B, north", "2"], ["A", "1"]]
