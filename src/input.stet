@@ -83,7 +83,7 @@ fn each_row<Row: csv.Csv + Owned>(file: Str, add: fn(Row) fails survey.Refusal) 
   var has_header = false
   {
     for line in text.lines() {
-      match reader.add_line(line) {
+      match read_line(edit reader, line) {
         :row => add(reader.decode<Row>(csv.RecordOptions { trim_cells: true }))
         :invalid(kind) => fail csv.ParseError { line: reader.error_line(), kind }
         :need_input if not has_header and not reader.names.is_empty() => {
@@ -106,6 +106,14 @@ fn each_row<Row: csv.Csv + Owned>(file: Str, add: fn(Row) fails survey.Refusal) 
 
     fail BadInput { message }
   }
+}
+
+// Drops the spaces around quoted cells, if the row is all on this line. Otherwise a ditto mark
+// after a space would open a cell, and swallow the rows up to the next one.
+fn read_line(edit reader: csv.LineReader, line: Str) -> csv.LineResult {
+  is_whole_row = not reader.is_mid_row() and line.count("\"") % 2 == 0
+  if not is_whole_row or not line.has('"') { return reader.add_line(line) }
+  reader.add_line(csv.repair(line, ',', csv.Leniency { trim_around_quotes: true }))
 }
 
 // Without this, a file that lacks its header would lose its only row in silence.
