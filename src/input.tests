@@ -40,6 +40,14 @@ test "ditto marks after spaces don't turn the row between them into a note" {
   expect add_marks(edit survey, "mark, note\nA, bolt\nB, \"\nC, \"\n") fails BadInput { .. }
 }
 
+test "ditto marks in a column of notes don't swallow a section" {
+  var survey = two_marks()
+  rows = "r,A,B,1,1,,,,rain\ns,A,B,1,1,,,,\"\nt,A,B,1.01,1,,,,\"\n"
+  expect add_sections(edit survey, header.replace("\n", ",note\n") + rows) fails BadInput {
+    message: "a quote by itself, such as a ditto mark, joins the next rows to this one, on line 3",
+  }
+}
+
 test "a blank tag wasn't recorded" {
   var survey = two_marks()
   add_sections(edit survey, header + "s,B,A,+1.2345,0.8,2019.5,DL-2,Kim\nt,A,B,-1,2,, ,\"\"\n")
