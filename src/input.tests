@@ -143,3 +143,26 @@ test "a broken file is refused, with its line" {
 
   expect section_problem("s,A,B,1,1,,,\n" + rows).starts_with(problem)
 }
+
+test "a file with ditto marks in any other columns is refused, or else read whole" (seed: u64) {
+  var rng = random.new(seed)
+  for _ in 0..50 {
+    var rows: List<List<Text>> = [["mark"], ["A"], ["B"], ["C"]], survey = Survey.new()
+    for _ in 0..=rng.below(3) {
+      at = rng.below(rows[0].size + 1)
+      for index, edit row in rows {
+        ditto = if rng.chance(0.8) { "\"" } else { pick(edit rng, [" \"", "\" "]) }
+        row.insert(at, if index > 0 and rng.chance(0.4) { ditto } else { "note" })
+      }
+    }
+
+    text = rows.map(row => row.join(",")).join("\n")
+    add_marks(edit survey, text) catch _ {
+      expect text.has('"')
+      continue
+    }
+
+    names = List.filled_by(survey.marks.by_id.size(), mark => "{survey.mark_name(mark)}")
+    expect (text, names.join(" ")) == (text, "A B C")
+  }
+}
