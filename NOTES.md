@@ -20,7 +20,7 @@
 - A condition is refused if it names something that isn't a tag, or compares different kinds, as `epoch = '2019'` does. So a typo can't leave every section undecided.
 - Each comparison with a blank tag is unknown by itself. `unknown or true` is true and `unknown and false` is false, but `observer = 'Kim' or observer != 'Kim'` is undecided. So are `observer like '%'` and `observer in ()`.
 - Names and tags are case-sensitive, and spaces around a cell are dropped. A name can't be blank, and neither can hold a control character.
-- A quoted cell can have line breaks if its column is ignored. Such a row is strict CSV, with no spaces outside its quotes.
+- A quoted cell can have line breaks if its column is ignored. Such a row is strict CSV, with no spaces outside its quotes. It's refused if the cell looks like the rows between two ditto marks (`"`), which means that it has a comma, and starts and ends with a comma or a line break.
 - Text that reads the same is the same, in all four files. Any kind of space counts as a plain one, invisible characters are dropped, and an accent can be typed with its letter or after it. Joiners and variation selectors are kept after a character that isn't ASCII, since some scripts spell with them.
 - Quoted text in a condition is refused if it has a control character. With `=`, `!=`, `in` or `like`, it's also refused if it starts or ends with a space, as `'DL-2 '` does.
 - A mark, a benchmark or a section's name can't be listed twice. Two marks can have any number of sections, but a section can't start and end at one mark.

@@ -84,6 +84,10 @@ fn each_row<Row: csv.Csv + Owned>(file: Str, add: fn(Row) fails survey.Refusal) 
   {
     for line in text.lines() {
       match read_line(edit reader, line) {
+        :row if reader.row.any(cell => is_between_ditto_marks(cell)) => {
+          problem = "a quote by itself, such as a ditto mark, joins the next rows to this one"
+          fail BadInput { message: "{problem}, on line {reader.line}" }
+        }
         :row => add(reader.decode<Row>(csv.RecordOptions { trim_cells: true }))
         :invalid(kind) => fail csv.ParseError { line: reader.error_line(), kind }
         :need_input if not has_header and not reader.names.is_empty() => {
@@ -114,6 +118,14 @@ fn read_line(edit reader: csv.LineReader, line: Str) -> csv.LineResult {
   is_whole_row = not reader.is_mid_row() and line.count("\"") % 2 == 0
   if not is_whole_row or not line.has('"') { return reader.add_line(line) }
   reader.add_line(csv.repair(line, ',', csv.Leniency { trim_around_quotes: true }))
+}
+
+// CSV takes two ditto marks for the quotes around one cell. Each mark is alone in its own cell, so
+// the text between them starts and ends with a comma or a line break.
+fn is_between_ditto_marks(cell: Str) -> Bool {
+  if not cell.has('\n') or not cell.has(',') { return false }
+  text = cell.trim_chars(ascii_set(" \t")).bytes
+  text.first() is some(',' | '\n') and text.last() is some(',' | '\n')
 }
 
 // Without this, a file that lacks its header would lose its only row in silence.
