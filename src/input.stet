@@ -45,12 +45,14 @@ pub fn add_sections(edit survey: Survey, text: Str) {
 }
 
 fn BenchmarkRow.add_to(self, edit survey: Survey) {
+  claim succeeds == (old survey).accepts_benchmark(@mark)
   claim if succeeds { survey.adds_benchmark(old survey, @mark, @height_m) }
 
   survey.add_benchmark(@mark, @height_m)
 }
 
 fn SectionRow.add_to(self, edit survey: Survey) {
+  claim succeeds == (old survey).accepts_section(@section, @from, @to)
   claim if succeeds {
     survey.sections.by_id.values.last() is some(stored)
       and survey.adds_section(old survey, @section, @from, @to, stored)

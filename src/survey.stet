@@ -82,8 +82,7 @@ pub fn Survey.add_mark(edit self, name: Str) {
 }
 
 pub fn Survey.add_benchmark(edit self, name: Str, height: Height) {
-  claim succeeds
-    == (@mark_called(name) is some(mark) and old @marks.by_id.values[mark].fixed_height is none)
+  claim succeeds == (old self).accepts_benchmark(name)
   claim if succeeds { @adds_benchmark(old self, name, height) }
 
   edit mark = @marks.at(@find_mark(name))
@@ -92,11 +91,7 @@ pub fn Survey.add_benchmark(edit self, name: Str, height: Height) {
 }
 
 pub fn Survey.add_section(edit self, name: Str, from: Str, to: Str, take section: Section) {
-  claim succeeds
-    == (@mark_called(from) is some(first)
-      and @mark_called(to) is some(last)
-      and first != last
-      and old @sections.find(name) is none)
+  claim succeeds == (old self).accepts_section(name, from, to)
   claim if succeeds { @adds_section(old self, name, from, to, old section) }
 
   start = @find_mark(from)
@@ -110,6 +105,21 @@ pub fn Survey.add_section(edit self, name: Str, from: Str, to: Str, take section
 // Returns the position of the mark that has this name.
 pub spec fn Survey.mark_called(self, name: Str) -> Size? {
   @marks.by_id.position_of(try @marks.find(name))
+}
+
+// Whether there's a mark with this name, and it isn't a benchmark yet.
+pub spec fn Survey.accepts_benchmark(self, name: Str) -> Bool {
+  @mark_called(name) is some(mark)
+    and mark < @marks.by_id.size()
+    and @marks.by_id.values[mark].fixed_height is none
+}
+
+// Whether the section's name is new, and its ends are two different marks that exist.
+pub spec fn Survey.accepts_section(self, name: Str, from: Str, to: Str) -> Bool {
+  @sections.find(name) is none
+    and @mark_called(from) is some(start)
+    and @mark_called(to) is some(end)
+    and start != end
 }
 
 // Whether the only change since `before` is that the mark with this name has this height.
