@@ -6,6 +6,11 @@
 - **What about a difference that's finer than 0.1 mm?** It's refused. If we rounded it, a misclosure wouldn't be the sum of the differences in the file.
 - **Which weights?** One over the section's length, as is usual in leveling.
 - **Is a line between two benchmarks a loop?** We say no: a loop ends at the mark where it began. Such a line's disagreement shows in its residuals.
+- **Should quoted text that matches no section be refused?** We accept it, since a saved condition may name an instrument that this survey lacks. So `instrument != 'DL2'`, or `'DL–2'` with a dash for the hyphen, uses the DL-2 sections with no warning.
+- **Should a file have to end with a line break?** We say no. So a file that's cut short inside its last cell is read as it stands, and `DL-2` could be read as `DL`.
+- **Should a note be allowed to run over several lines?** We say yes, as spreadsheets write them. So in a typed file, a note that opens a quote by mistake swallows the rows up to a later note that ends with one, such as `6"`. Only ditto marks are caught.
+- **Should a loop that misses closing by a million kilometers be refused?** It's adjusted, though its heights can then be wrong with no warning: by 0.16 mm at 10 million km, and 11 mm at 100 million km. No real survey comes near that.
+- **Do dense meshes, or marks with tens of thousands of sections, have to be fast?** We say no, since leveling runs in lines between junctions. Their time grows much faster than their size, and README.md has examples.
 
 ## Rules that must always hold
 1. Every mark has a height or is in exactly one cut-off group, and never both.

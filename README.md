@@ -25,19 +25,19 @@ The `--condition` file holds one condition on `epoch`, `instrument` and `observe
     instrument != null and instrument != 'DL-2'
     true
 
-It can use `=`, `!=`, `<`, `<=`, `>`, `>=` and `in`, and on text `contains`, `starts_with` and `like`, which alone ignore the case of ASCII letters. A section is **undecided** if the answer depends on a blank tag. `tag = null` asks whether a tag is blank, so the third line excludes the sections that have no instrument.
+It can use `=`, `!=`, `<`, `<=`, `>`, `>=` and `in`, and on text `contains`, `starts_with` and `like`, which alone ignore the case of ASCII letters. In a `like` pattern, `%` stands for any text and `_` for any one character. A section is **undecided** if the answer depends on a blank tag. `tag = null` asks whether a tag is blank, so the third line excludes the sections that have no instrument.
 
 ## The report
 - A section's weight is one over its length. Its residual is its adjusted difference minus the observed one.
 - A mark with no used section is a cut-off group by itself, unless it's a benchmark. Used sections inside a cut-off group still get residuals and loops.
 - Misclosures are in whole tenths of a millimeter. In the route `Mill [-s3] BM1 [+s1] Church [+s2] Mill`, the misclosure is −s3 + s1 + s2.
 
-A network of a million marks, in lines between 10,000 junctions, takes about 7 seconds and 1.1 GB. Dense meshes are slower: a full grid of 100,000 marks takes 16 seconds, and 5,000 marks joined at random by 15,000 sections take a minute.
+A network of a million marks, in lines between 10,000 junctions, takes about 7 seconds and 1.1 GB. Dense meshes are slower: a full grid of 100,000 marks takes 16 seconds, and 5,000 marks joined at random by 15,000 sections take a minute. So can a single mark with 100,000 sections that are in loops.
 
 ## What's proved, and what's tested
 These are **proved** of storing a row, once its cells have been read:
 - A section is stored under its name, with its difference, length and tags, from the mark that `from` names to the one that `to` names. A benchmark's height goes to the mark that it names. No other mark or section changes.
-- The survey refuses a row only if it repeats a name, names a mark that doesn't exist, or starts and ends at one mark, and it always refuses those.
+- A row is refused only if it repeats a name, names a mark that doesn't exist, or starts and ends at one mark, and it always refuses those.
 - Every stored section has both its ends, and they're two different marks that exist.
 
 These are **proved** of the results, for every stored survey on which the adjustment finishes:
@@ -55,5 +55,5 @@ This is **checked on every run**, and it's proved that no result skips the check
 These are **only tested**:
 - What a condition means. Drawn conditions, with every operator and with tags that may be blank, are compared with a plain account of true, false and undecided.
 - That each height is the least-squares solution, rounded to 0.01 mm. Surveys of up to 12 marks are compared with an exact solver, over the whole range of lengths, heights and differences. There's also a line of 10,000 sections, and a network of 100,000 marks. The solver uses floats, so a loop that fails to close by a million kilometers or more can leave the last digits wrong.
-- Reading the files and printing the report. Drawn files go through the whole command, and each printed table is compared with plain models.
+- Reading the files, which includes finding every row in them, and printing the report. Drawn files go through the whole command, and each printed table is compared with plain models. Files that read the same, but have other spaces, invisible characters or accents typed another way, have to give the same report.
 - That the program finishes without a crash.
