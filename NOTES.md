@@ -1,7 +1,6 @@
 # Notes
 
 ## Open questions about the spec
-- **Should quoted text that matches no section be refused?** We accept it, since a saved condition may name an instrument that this survey lacks. So `instrument != 'DL2'`, or `'DL–2'` with a dash for the hyphen, uses the DL-2 sections with no warning.
 - **Should a note be allowed to run over several lines?** We say yes, as spreadsheets write them. So in a typed file, a note that opens a quote by mistake swallows the rows up to a later note that ends with one, such as `6"`. Only ditto marks are caught.
 
 ## Rules that must always hold
@@ -12,9 +11,13 @@
 5. The heights are the least-squares solution, with each section weighted by one over its length. A section's difference plus its residual is the difference of the reported heights.
 6. A loop follows used sections back to its start, without repeating one, and its misclosure is the exact sum of their signed differences, in whole tenths of a millimeter.
 7. No section or benchmark refers to a mark that doesn't exist. A section runs between the marks that its row names, in that direction, and a benchmark's height belongs to the mark that its row names.
+8. A warning never changes which sections are used, or any result.
 
 ## Other rules
 - A condition is refused if it names something that isn't a tag, or compares different kinds, as `epoch = '2019'` does. So a typo can't leave every section undecided.
+- Quoted text that matches no section gets a warning, and isn't refused, since a saved condition may name an instrument that this survey lacks. That covers text that `instrument` or `observer` is compared with by `=` or `!=` (on either side) or by `in`, and the text after `TAG contains`, `TAG starts_with` or `TAG like`.
+- A warning is given exactly when the comparison that it shows is true for no section in the file, whether used, excluded or undecided. A blank tag matches nothing. `not` makes no difference, and nor does the rest of the condition.
+- A warning has the tag first, says `=` for `!=` and `in`, and shows the text as it was read, between single quotes, with nothing escaped. Warnings come in the condition's order, and the same line only once.
 - Each comparison with a blank tag is unknown by itself, so `instrument != 'DL-2'` leaves a section with no instrument undecided. `unknown or true` is true and `unknown and false` is false, but `observer = 'Kim' or observer != 'Kim'` is undecided. So are `observer like '%'` and `observer in ()`.
 - A chosen section counts as used even in a cut-off group, where its marks get no height.
 - Names and tags are case-sensitive, and spaces around a cell are dropped. A name can't be blank, and neither can hold a control character.
