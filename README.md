@@ -28,6 +28,7 @@ The `--condition` file holds one condition on `epoch`, `instrument` and `observe
 It can use `=`, `!=`, `<`, `<=`, `>`, `>=` and `in`, and on text `contains`, `starts_with` and `like`, which alone ignore the case of ASCII letters. In a `like` pattern, `%` stands for any text and `_` for any one character. A section is **undecided** if the answer depends on a blank tag. `tag = null` asks whether a tag is blank, so the third line excludes the sections that have no instrument.
 
 ## The report
+- Quoted text that matches no section in the file may be mistyped, so it gets a line after `Sections:`, such as `Warning: no section has instrument = 'DL2'`. That covers `instrument` and `observer`, with `=`, `!=`, `in`, `contains`, `starts_with` and `like`. A warning changes no result, and the exit code is still 0. A value that some section has isn't questioned, and nor is a typo in the sections file.
 - A section's weight is one over its length. Its residual is its adjusted difference minus the observed one.
 - A mark with no used section is a cut-off group by itself, unless it's a benchmark. Used sections inside a cut-off group still get residuals and loops.
 - Misclosures are in whole tenths of a millimeter. In the route `Mill [-s3] BM1 [+s1] Church [+s2] Mill`, the misclosure is −s3 + s1 + s2.

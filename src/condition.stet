@@ -2,7 +2,7 @@
 import filters { Comparison, Filter, Name, Operand, Value }
 import ./input { BadInput }
 import ./spelling
-import ./survey { Tags }
+import ./survey { Section, Tags }
 
 pub type Verdict = used | excluded | undecided
 
@@ -15,11 +15,14 @@ table Kind | noun: Str {
   date     | "a date"
 }
 
-table Tag    | kind: Kind {
-  epoch      | :number
-  instrument | :text
-  observer   | :text
+pub table Tag | kind: Kind {
+  epoch       | :number
+  instrument  | :text
+  observer    | :text
 }
+
+// A comparison that looks for quoted text in a tag, such as `instrument = 'DL-2'`.
+pub data Lookup { tag: Tag, comparison: Comparison, text: Text }
 
 pub fn Condition.parse(saved: Str) -> Condition {
   text = spelling.normalized(saved).trim()
@@ -53,6 +56,49 @@ fn value_of(tags: Tags, name: Name) -> Value? {
 }
 
 fn is_recorded(tags: Tags, name: Name) -> Bool? { value_of(tags, name) is not none }
+
+// Returns the condition's lookups that are true of no section, since their text may be mistyped.
+pub fn Condition.unmatched(self, sections: [Section]) -> List<Lookup> {
+  // Many sections share a few values, so each value is only tried once.
+  var instruments = Set<Text>(), observers = Set<Text>()
+  for section in sections {
+    if section.tags.instrument is some(instrument) { instruments.add(instrument) }
+    if section.tags.observer is some(observer) { observers.add(observer) }
+  }
+
+  Set.of(lookups_in(@filter)).keys().filter(lookup => match lookup.tag {
+    :instrument => not lookup.matches_any(instruments)
+    :observer => not lookup.matches_any(observers)
+    :epoch => panic("an epoch can't be compared with text")
+  })
+}
+
+// Returns them in the order that they're written. The parser has turned `!=` into `not` and `=`.
+fn lookups_in(filter: Filter) -> List<Lookup> {
+  match filter {
+    :all_of(parts) | :any_of(parts) | :none_of(parts) => parts.flat_map(part => lookups_in(part))
+    :compare(:field(name), comparison, :value(value)) => lookups_of(name, comparison, [value])
+    :compare(:value(value), :equal, :field(name)) => lookups_of(name, :equal, [value])
+    :one_of(:field(name), values) => lookups_of(name, :equal, values)
+    else => []
+  }
+}
+
+fn lookups_of(name: Name, comparison: Comparison, values: [Value]) -> List<Lookup> {
+  if comparison is not :equal | :contains | :starts_with | :like { return [] }
+  tag = Tag.from_name(name.text) else panic("a condition only names tags")
+  values.filter_map(value => if value is :text(text) {
+    Lookup { tag, comparison, text }
+  } else {
+    none
+  })
+}
+
+fn Lookup.matches_any(self, values: Set<Text>) -> Bool {
+  if @comparison is :equal { return values.has(@text) }
+  filter = filters.compare(@tag.name, @comparison, :text(@text))
+  values.any(value => filter.evaluate(_ => :text(value), (_, _) => none) == true)
+}
 
 // Refuses a misspelled tag, or a comparison that no section could decide, so that a blank tag is
 // the only reason to be undecided. It also turns `tag = null` into a question for `is_recorded`,

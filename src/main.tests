@@ -28,6 +28,7 @@ fn with_tool(scene: fn()) {
 const expected = """
   Condition: epoch >= 2019 and instrument != 'DL-2'
   Sections: 3 used, 1 excluded, 1 undecided
+  Warning: no section has instrument = 'DL-2'
 
   Adjusted heights
     mark  height (m)
@@ -113,6 +114,111 @@ test "a tag is chosen by how it reads, and not by what can't be seen in it" with
     write_file("s.csv", "{sections.lines()[0]}\ns1,BM,A,1,1,2019,{tag},Kim\n")
     write_file("c.txt", "instrument != '{quoted}'")
     expect (tag, run_command(arguments).stdout.lines()[1]) == (tag, "Sections: {counts}")
+  })
+}
+
+const two_crews = """
+  section,from,to,difference_m,length_km,epoch,instrument,observer
+  s1,A,B,1.2000,1,2020,DL-3,Kim
+  s2,B,C,-0.3500,2,2020,DL-2,Lee
+
+  """
+
+const three_crews = two_crews + "s3,A,C,0.8520,1.5,2021,,Ortiz\n"
+
+// Runs the command on the marks A, B and C, where A is the benchmark.
+fn run_on(sections_file: Str, condition: Str) -> CommandResult {
+  write_file("m.csv", "mark\nA\nB\nC\n")
+  write_file("b.csv", "mark,height_m\nA,100.0000\n")
+  write_file("s.csv", sections_file)
+  write_file("c.txt", condition)
+  run_command(arguments)
+}
+
+const tables_of_two_crews = """
+
+  Adjusted heights
+    mark  height (m)
+    A      100.00000  held
+    B      101.20000
+    C      100.85000
+
+  Cut-off groups: none
+
+  Residuals of the used sections
+    section  from  to  observed (m)  length (km)  residual (mm)
+    s1       A     B         1.2000        1.000           0.00
+    s2       B     C        -0.3500        2.000           0.00
+
+  Loop misclosures: none
+
+  Undecided sections: none
+
+  """
+
+test "a mistyped value gets a warning, and the rest of the report is unchanged" with scenarios {
+  summary = """
+    Condition: epoch >= 2019 and instrument != 'DL2'
+    Sections: 2 used, 0 excluded, 0 undecided
+    Warning: no section has instrument = 'DL2'
+
+    """
+
+  with_tool(() => {
+    expect run_on(two_crews, "epoch >= 2019 and instrument != 'DL2'\n")
+      == CommandResult { stdout: summary + tables_of_two_crews }
+  })
+}
+
+// Returns what the report's lines after `Sections:` say that no section has.
+fn printed_warnings(outcome: CommandResult) -> List<Text> {
+  expect outcome.exit_code == 0 and outcome.stderr == ""
+  outcome.stdout.cut_text("\n\n").0.lines()[2..].map(line => {
+    "{line.strip_prefix("Warning: no section has ") else panic("{line} isn't a warning")}"
+  })
+}
+
+test "warnings come once each, in order, even where the answer is settled" with scenarios {
+  condition = """
+    observer not in ('kim', 'Lee', 'O\\'Neil') and 'dl-2' != instrument
+      and not (instrument starts_with 'NA' or instrument = 'dl-2' or instrument = ''
+        or (false and observer like 'DL%'))
+    """
+
+  with_tool(() => {
+    outcome = run_on(three_crews, condition)
+    expect outcome.stdout.lines()[1] == "Sections: 1 used, 1 excluded, 1 undecided"
+    expect printed_warnings(outcome) == [
+      "observer = 'kim'",
+      "observer = 'O'Neil'",
+      "instrument = 'dl-2'",
+      "instrument starts_with 'NA'",
+      "instrument = ''",
+      "observer like 'DL%'",
+    ]
+  })
+}
+
+test "a value that any section has, or another kind of comparison, gets no warning" with scenarios {
+  condition = """
+    instrument != 'DL-2' and instrument contains 'dl' and observer in ('Kim', 'Ortiz')
+      and epoch != 1999 and instrument < 'ZZ' and observer != null
+    """
+
+  others = "instrument > 'ZZ' or 'x' contains observer or observer = instrument or 'x' in ('y')"
+  with_tool(() => {
+    outcome = run_on(three_crews, condition)
+    expect outcome.stdout.lines()[1] == "Sections: 1 used, 1 excluded, 1 undecided"
+    expect printed_warnings(outcome) == []
+    expect printed_warnings(run_on(three_crews, others)) == []
+  })
+}
+
+test "a warning shows the text as it was read" with scenarios {
+  with_tool(() => {
+    condition = "observer in (\"Mu\u{308}ller\", 'M\u{fc}ller', 'K\u{200b}im', 'a\\\\b \"c\"')"
+    expect printed_warnings(run_on(two_crews, condition))
+      == ["observer = 'M\u{fc}ller'", "observer = 'a\\b \"c\"'"]
   })
 }
 

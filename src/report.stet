@@ -11,7 +11,7 @@ type Millimeters = Decimal(2)
 
 pub fn report(survey: Survey, condition: Condition, adjustment: Adjustment) -> Text {
   [
-    summary(condition, adjustment.verdicts),
+    summary(condition, adjustment.verdicts) + warnings(survey, condition),
     heights(survey, adjustment),
     cut_off_groups(survey, adjustment),
     residuals(survey, adjustment),
@@ -24,6 +24,16 @@ fn summary(condition: Condition, verdicts: [Verdict]) -> Text {
   one_line = condition.text.lines().map(line => line.trim()).join(" ").replace("\t", " ")
   counts = Verdict.all.map(verdict => "{verdicts.count(other => other == verdict)} {verdict.name}")
   "Condition: {printf.replace_control_chars(one_line)}\nSections: {counts.join(", ")}\n"
+}
+
+fn warnings(survey: Survey, condition: Condition) -> Text {
+  var text = ""
+  for lookup in condition.unmatched(survey.sections.by_id.values) {
+    operator = if lookup.comparison is :equal { "=" } else { lookup.comparison.name }
+    text.add("Warning: no section has {lookup.tag.name} {operator} '{lookup.text}'\n")
+  }
+
+  text
 }
 
 fn heights(survey: Survey, adjustment: Adjustment) -> Text {
