@@ -55,6 +55,7 @@ This is **checked on every run**, and it's proved that no result skips the check
 
 These are **only tested**:
 - What a condition means. Drawn conditions, with every operator and with tags that may be blank, are compared with a plain account of true, false and undecided.
+- Which warnings are printed. They're compared with a plain account too, on drawn conditions and sections.
 - That each height is the least-squares solution, rounded to 0.01 mm. Surveys of up to 12 marks are compared with an exact solver, over the whole range of lengths, heights and differences. There's also a line of 10,000 sections, and a network of 100,000 marks. The solver uses floats, so a loop that fails to close by a million kilometers or more can leave the last digits wrong.
 - Reading the files, which includes finding every row in them, and printing the report. Drawn files go through the whole command, and each printed table is compared with plain models. Files that read the same, but have other spaces, invisible characters or accents typed another way, have to give the same report.
 - That the program finishes without a crash.

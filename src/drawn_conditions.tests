@@ -210,3 +210,34 @@ fn fits(text: [Char], pattern: [Char]) -> Bool {
 
   text.size > 0 and (first == '_' or first == text[0]) and fits(text[1..], pattern[1..])
 }
+
+// Returns each comparison that the report should warn of, for sections that have these tags.
+pub fn Drawn.warnings(self, sections: [DrawnTags]) -> List<Text> {
+  var shown = List<Text>()
+  for question in @questions() {
+    if not sections.any(tags => question.answer(tags) is :yes) {
+      shown.push_unique(question.text().replace("\\'", "'"))
+    }
+  }
+
+  shown
+}
+
+// Returns the comparisons that could get a warning, as it would show them.
+fn Drawn.questions(self) -> List<Drawn> {
+  match self {
+    :opposite(inner) => inner.questions()
+    :both(a, b) | :either(a, b) => a.questions() + b.questions()
+    :words(tag, :equal | :unequal, :quoted(text)) if tag.is_tag() => [tag.equals(text)]
+    :words(:quoted(text), :equal | :unequal, tag) if tag.is_tag() => [tag.equals(text)]
+    :word_in(tag, _, list) if tag.is_tag() => list.map(text => tag.equals(text))
+    :search(tag, _, search, :quoted(text)) if tag.is_tag() => [
+      :search(tag, false, search, :quoted(text)),
+    ]
+    else => []
+  }
+}
+
+fn Word.is_tag(self) -> Bool { self is :instrument | :observer }
+
+fn Word.equals(self, text: Str) -> Drawn { :words(self, :equal, :quoted(text)) }

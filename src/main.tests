@@ -2,7 +2,7 @@
 import random { Rng }
 import unicode
 import server/scenarios { CommandResult, read_file, run_command, write_file }
-import ./drawn_conditions { DrawnTags, draw_condition, draw_tags }
+import ./drawn_conditions { Drawn, DrawnTags, draw_condition, draw_tags }
 import ./samples { Row, Sample, extreme_sample_from, rounding, sample_from }
 import ./survey { Kilometers, Meters }
 
@@ -257,7 +257,7 @@ test "a damaged file gives a report or an error, and never a crash" (
 
 // A generated survey with drawn tags, where a row's age is a drawn condition's answer for it. The
 // marks' names are in no order, so that a name can't be confused with a position.
-data Job { sample: Sample, names: List<Text>, tags: List<DrawnTags>, condition: Text }
+data Job { sample: Sample, names: List<Text>, tags: List<DrawnTags>, condition: Drawn }
 
 fn draw_job(edit rng: Rng) -> Job {
   var sample = if rng.chance(0.5) {
@@ -278,7 +278,7 @@ fn draw_job(edit rng: Rng) -> Job {
     }
   }
 
-  Job { sample, names, tags, condition: condition.text() }
+  Job { sample, names, tags, condition }
 }
 
 // Writes the columns in any order.
@@ -307,7 +307,7 @@ fn Job.write_files(self, edit rng: Rng) {
   write_csv(edit rng, "m.csv", "mark", @names.map(name => [name]))
   write_csv(edit rng, "b.csv", "mark,height_m", benchmark_rows)
   write_csv(edit rng, "s.csv", sections.lines()[0], section_rows)
-  write_file("c.txt", @condition)
+  write_file("c.txt", @condition.text())
 }
 
 fn Job.section_cells(self, index: Size) -> List<Text> {
@@ -399,6 +399,23 @@ test "the report on drawn files and a drawn condition agrees with the models" (s
     job.expect_marks(outcome.stdout, exact)
     job.expect_sections(outcome.stdout, exact)
     job.expect_loops(outcome.stdout)
+    expect printed_warnings(outcome) == job.condition.warnings(job.tags)
+  })
+}
+
+// With so few sections and so many comparisons, a report often has several warnings.
+test "a long drawn condition gets the warnings that a plain account gives" (seed: u64)
+    with scenarios {
+  var rng = random.new(seed), file = "{sections.lines()[0]}\n"
+  condition = draw_condition(edit rng, 6)
+  drawn_tags = List.filled_by(rng.below(6), _ => draw_tags(edit rng))
+  for index, tags in drawn_tags {
+    cells = [tags.epoch?.text else "", tags.instrument else "", tags.observer else ""]
+    file.add("s{index},A,B,1,1,{cells.join(",")}\n")
+  }
+
+  with_tool(() => {
+    expect printed_warnings(run_on(file, condition.text())) == condition.warnings(drawn_tags)
   })
 }
 
