@@ -50,12 +50,15 @@ These are **proved** of the results, for every stored survey on which the adjust
 - The loops are independent, since each has a section that's in none before it. None is missing: there are as many as the used sections, minus the marks, plus the connected parts, which is the most that a network can have.
 - The residuals cancel the misclosure of every loop exactly, in a cut-off group too, and even of a loop that isn't reported.
 
+This is **proved** of the warnings:
+- Of the comparisons with quoted text that the program finds in the condition, it picks for a warning exactly those that it evaluates to true for no section. Finding them and printing the warnings are only tested.
+
 This is **checked on every run**, and it's proved that no result skips the check:
 - The residuals meet the conditions for least squares. At each mark that isn't a benchmark, even a cut-off one, the weighted mean of the signed residuals is within 0.0101 mm of zero. If it isn't, the program stops with exit code 101 and prints no report. The check itself is only tested. It looks at one mark at a time, so it can miss an error that builds up slowly along a line, or that moves marks together which much shorter sections join.
 
 These are **only tested**:
 - What a condition means. Drawn conditions, with every operator and with tags that may be blank, are compared with a plain account of true, false and undecided.
-- Which warnings are printed. They're compared with a plain account too, on drawn conditions and sections.
+- Which comparisons are checked for a warning, and the warnings' words and order. They're compared with a plain account too, on drawn conditions and sections.
 - That each height is the least-squares solution, rounded to 0.01 mm. Surveys of up to 12 marks are compared with an exact solver, over the whole range of lengths, heights and differences. There's also a line of 10,000 sections, and a network of 100,000 marks. The solver uses floats, so a loop that fails to close by a million kilometers or more can leave the last digits wrong.
 - Reading the files, which includes finding every row in them, and printing the report. Drawn files go through the whole command, and each printed table is compared with plain models. Files that read the same, but have other spaces, invisible characters or accents typed another way, have to give the same report.
 - That the program finishes without a crash.

@@ -1,4 +1,6 @@
 // The saved condition, which chooses sections by their tags.
+part proofs/condition
+
 import filters { Comparison, Filter, Name, Operand, Value }
 import ./input { BadInput }
 import ./spelling
@@ -59,18 +61,51 @@ fn is_recorded(tags: Tags, name: Name) -> Bool? { value_of(tags, name) is not no
 
 // Returns the condition's lookups that are true of no section, since their text may be mistyped.
 pub fn Condition.unmatched(self, sections: [Section]) -> List<Lookup> {
-  // Many sections share a few values, so each value is only tried once.
-  var instruments = Set<Text>(), observers = Set<Text>()
-  for section in sections {
-    if section.tags.instrument is some(instrument) { instruments.add(instrument) }
-    if section.tags.observer is some(observer) { observers.add(observer) }
+  claim every lookup: Lookup {
+    result.has(lookup) == (lookups_in(@filter).has(lookup) and not lookup.is_true_of_any(sections))
   }
 
-  Set.of(lookups_in(@filter)).keys().filter(lookup => match lookup.tag {
-    :instrument => not lookup.matches_any(instruments)
-    :observer => not lookup.matches_any(observers)
-    :epoch => panic("an epoch can't be compared with text")
+  instruments = texts_of(:instrument, sections)
+  observers = texts_of(:observer, sections)
+  Set.of(lookups_in(@filter)).keys().filter(lookup => {
+    proof texts_stand_for_sections(lookup, sections)
+    match lookup.tag {
+      :instrument => not lookup.matches_any(instruments)
+      :observer => not lookup.matches_any(observers)
+      :epoch => panic("an epoch can't be compared with text")
+    }
   })
+}
+
+// Whether a condition that had only this comparison would use any of these sections.
+spec fn Lookup.is_true_of_any(self, sections: [Section]) -> Bool {
+  any section in sections { @is_true_given(name => value_of(section.tags, name)) }
+}
+
+// Many sections share a few values, and each only has to be tried once.
+fn texts_of(tag: Tag, sections: [Section]) -> Set<Text> {
+  claim every text in result {
+    any section in sections { tag.text_in(section.tags) == text }
+  }
+
+  claim every section in sections {
+    if tag.text_in(section.tags) is some(text) { result.has(text) }
+  }
+
+  var texts = Set<Text>()
+  for section in sections {
+    if tag.text_in(section.tags) is some(text) { texts.add(text) }
+  }
+
+  texts
+}
+
+fn Tag.text_in(self, tags: Tags) -> Str? {
+  match self {
+    :epoch => none
+    :instrument => try tags.instrument
+    :observer => try tags.observer
+  }
 }
 
 // Returns them in the order that they're written. The parser has turned `!=` into `not` and `=`.
@@ -95,6 +130,8 @@ fn lookups_of(name: Name, comparison: Comparison, values: [Value]) -> List<Looku
 }
 
 fn Lookup.matches_any(self, values: Set<Text>) -> Bool {
+  claim result == any value in values { @accepts(value) }
+
   if @comparison is :equal { return values.has(@text) }
   filter = filters.compare(@tag.name, @comparison, :text(@text))
   values.any(value => filter.evaluate(_ => :text(value), (_, _) => none) == true)
