@@ -222,6 +222,47 @@ test "a warning shows the text as it was read" with scenarios {
   })
 }
 
+test "a stray quote that would swallow rows is refused, with its file and line" with scenarios {
+  columns = two_crews.lines()[0]
+  (s1, s2, s3) = (
+    "s1,A,B,1.2000,1,2020,DL-3,Kim",
+    "s2,A,B,1.2040,1,2020,DL-3,Lee",
+    "s3,B,C,-0.35,2,2020,DL-3,Kim",
+  )
+  (path, text, line) = each(
+    ("s.csv", "{columns},note\n{s1},\"old bolt\n{s2},windy\n{s3},bolt is up 6\"\n", 2),
+    ("s.csv", "{columns},\"note\n{s1},bolt is up 6\"\n{s3},windy\n", 1),
+    ("b.csv", "mark,height_m,note\nA,100.0000,\"brass cap\nC,100.8530,bolt is up 6\"\n", 2),
+    ("m.csv", "mark,note\nA,\nB,\nC,\"brass cap\nD,bolt is up 6\"\n", 4),
+  )
+
+  with_tool(() => {
+    expect run_on(two_crews, "true\n").exit_code == 0
+    write_file("{path}", text)
+    problem = "a quote takes in a line with enough commas to be a row"
+    stderr = "adjust: {path}: {problem}, in the row that starts on line {line}\n"
+    expect run_command(arguments) == CommandResult { exit_code: 1, stderr }
+  })
+}
+
+test "a note can run over lines that have fewer commas than the header" with scenarios {
+  noted = """
+    section,from,to,difference_m,length_km,epoch,instrument,observer,note
+    s1,A,B,1.2000,1,2020,DL-3,Kim,"
+    setups 1,2,3,4,5,6,7,8
+    "
+    s2,B,C,-0.3500,2,2020,DL-2,Lee,windy
+    """
+
+  with_tool(() => {
+    summary = "Condition: true\nSections: 2 used, 0 excluded, 0 undecided\n"
+    expect run_on(noted, "true\n") == CommandResult { stdout: summary + tables_of_two_crews }
+    one_more_comma = noted.replace("\"\nsetups", "\"windy\nsetups").replace("8\n", "8,9\nrod bent")
+    refused = run_on(one_more_comma, "true\n")
+    expect refused.exit_code == 1 and refused.stdout == "" and refused.stderr.contains("quote")
+  })
+}
+
 test "a survey with no marks has an empty report" with scenarios {
   with_tool(() => {
     for (path, text) in [("m.csv", marks), ("b.csv", benchmarks), ("s.csv", sections)] {
