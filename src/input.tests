@@ -83,15 +83,29 @@ test "a bad row is refused, with its line" {
     == "a row has a different number of cells than the header, on line 2"
 }
 
-const other_names: List<Text> = ["note", " note", "", " ", "Mark", "height", "a, b"]
-const other_cells: List<Text> = ["", "x", "7", "a, b", "6\" bolt", "one\n\ntwo, \"three\" ,\r\n"]
+const other_names: List<Text> = ["note", " note", "", " ", "Mark", "height", "a, b", "long\nname"]
+
+const other_cells: List<Text> = [
+  "",
+  "x",
+  "7",
+  "a, b",
+  "6\" bolt",
+  "one\n\ntwo, \"three\" ,\r\n",
+  "a, b, c, d\ne",
+  "\na, b\n",
+]
+
 const spaces: List<Text> = ["", "", " ", "\t ", "\u{a0}"]
 
 fn pick(edit rng: Rng, texts: [Text]) -> Text { rng.choice(texts) else panic("there's a choice") }
 
+// `refused_row` is the line that starts the first row which the rule on commas refuses.
+data File { text: Text = "", refused_row: Int? = none }
+
 // Writes the rows as CSV, with up to four other columns among theirs. A row that's on one line gets
 // spaces around its cells.
-fn with_other_columns(edit rng: Rng, take rows: List<List<Text>>) -> Text {
+fn with_other_columns(edit rng: Rng, take rows: List<List<Text>>) -> File {
   for _ in 0..rng.below(5) {
     at = rng.below(rows[0].size + 1)
     for index, edit row in rows {
@@ -103,12 +117,34 @@ fn with_other_columns(edit rng: Rng, take rows: List<List<Text>>) -> Text {
   }
 
   line_ending = pick(edit rng, ["\n", "\r\n", "\n\n"])
-  lines = rows.map(row => {
+  var file = File {}
+  for index, row in rows {
+    if index > 0 { file.text.add(line_ending) }
     is_one_line = not row.any(cell => cell.has('\n'))
-    row.map(cell => written(edit rng, cell, is_one_line)).join(",")
-  })
+    text = row.map(cell => written(edit rng, cell, is_one_line)).join(",")
+    if file.refused_row is none and text.lines()[1..].any(line => line.count(",") >= row.size - 1) {
+      file.refused_row = file.text.count("\n") + 1
+    }
 
-  lines.join(line_ending)
+    file.text.add(text)
+  }
+
+  file
+}
+
+// Returns whether `read` accepts the file, which it must unless the file has a row to refuse.
+fn File.is_accepted_by(self, read: fn(Str) fails BadInput) -> Bool {
+  read(@text) catch e {
+    expect @refused_row is some(line) and blames_quote(e, line)
+    return false
+  }
+
+  expect (@text, @refused_row) == (@text, none)
+  true
+}
+
+fn blames_quote(problem: BadInput, line: Int) -> Bool {
+  problem.message.contains("quote") and problem.message.ends_with("on line {line}")
 }
 
 fn written(edit rng: Rng, cell: Str, is_padded: Bool) -> Text {
@@ -118,13 +154,18 @@ fn written(edit rng: Rng, cell: Str, is_padded: Bool) -> Text {
   pick(edit rng, spaces) + text + pick(edit rng, spaces)
 }
 
-test "other columns and spaces make no difference to what's read" (seed: u64) {
-  var rng = random.new(seed), survey = Survey.new()
-  add_marks(edit survey, with_other_columns(edit rng, [["mark"], ["A"], ["B, north"]]))
-  benchmarks: List<List<Text>> = [["mark", "height_m"], ["B, north", "2"], ["A", "1"]]
-  add_benchmarks(edit survey, with_other_columns(edit rng, benchmarks))
-  expect survey.mark_name(0) == "A" and survey.mark_name(1) == "B, north"
-  expect survey.marks.by_id.values.map(mark => mark.fixed_height) == [some(1), some(2)]
+test "other columns and spaces change nothing, unless a note's line could be a row" (seed: u64) {
+  var rng = random.new(seed)
+  for _ in 0..20 {
+    var survey = Survey.new()
+    marks = with_other_columns(edit rng, [["mark"], ["A"], ["B, north"]])
+    if not marks.is_accepted_by(text => add_marks(edit survey, text)) { continue }
+    expect survey.mark_name(0) == "A" and survey.mark_name(1) == "B, north"
+
+    benchmarks = with_other_columns(edit rng, [["mark", "height_m"], ["B, north", "2"], ["A", "1"]])
+    if not benchmarks.is_accepted_by(text => add_benchmarks(edit survey, text)) { continue }
+    expect survey.marks.by_id.values.map(mark => mark.fixed_height) == [some(1), some(2)]
+  }
 }
 
 test "a column that's read can't be there twice" {
@@ -164,5 +205,52 @@ test "a file with ditto marks in any other columns is refused, or else read whol
 
     names = List.filled_by(survey.marks.by_id.size(), mark => "{survey.mark_name(mark)}")
     expect (text, names.join(" ")) == (text, "A B C")
+  }
+}
+
+table Kind   | plain: Str {
+  marks      | "mark\nE\nF\nG\nH"
+  benchmarks | "mark,height_m\nA,1\nB,2\nC,3\nD,4"
+  sections   | header + "s,A,B,1,1,,,\nt,B,C,1,1,2019,DL-2,Kim\nu,C,D,1,1,,,\nv,D,A,1,1,,,Lee"
+}
+
+fn Kind.read(self, text: Str) {
+  var survey = Survey.new()
+  add_marks(edit survey, "mark\nA\nB\nC\nD")
+  match self {
+    :marks => add_marks(edit survey, text)
+    :benchmarks => add_benchmarks(edit survey, text)
+    :sections => add_sections(edit survey, text)
+  }
+}
+
+const openers: List<Text> = ["\"old bolt", "\"", "\"6\"\" bolt"]
+const typed_notes: List<Text> = openers + ["", "windy", "windy", "up 6\"", "up 6\"", "\"a, b\""]
+
+// Each line was typed as a whole row. One of them leaves a quote open, and anything may follow.
+test "a quote that's left open never takes in the next row" (kind: Kind, seed: u64) {
+  var rng = random.new(seed)
+  for _ in 0..50 {
+    var rows = kind.plain.lines().map(line => line.split(',').map(cell => "{cell}"))
+    slip = rng.below(rows.size - 1)
+
+    // With more columns of notes, a slip in the header can change its width, as NOTES.md says.
+    note_count = if slip == 0 { 1 } else { 1 + rng.below(3) }
+    for note in 0..note_count {
+      at = rng.below(rows[0].size + 1)
+      for index, edit row in rows {
+        var cell = if index > slip { pick(edit rng, typed_notes) } else { "note" }
+        if index == slip and note == 0 { cell = pick(edit rng, openers) }
+        row.insert(at, cell)
+      }
+    }
+
+    text = rows.map(row => row.join(",")).join(pick(edit rng, ["\n", "\r\n"]))
+    kind.read(text) catch e {
+      if not blames_quote(e, slip + 1) { panic("{e.message} is the wrong message for {text}") }
+      continue
+    }
+
+    panic("this lost a row: {text}")
   }
 }
