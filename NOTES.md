@@ -1,7 +1,7 @@
 # Notes
 
 ## Open questions about the spec
-- **Should a note be allowed to run over several lines?** We say yes, as spreadsheets write them. So in a typed file, a note that opens a quote by mistake swallows the rows up to a later note that ends with one, such as `6"`. Only ditto marks are caught.
+- **Should a header that runs over several lines be held to a stricter rule?** We say no, and count its columns as CSV reads them. If a file has two columns that are ignored, a stray quote in the header's later one can close in a row's earlier one, which makes the header wider than the lines that it took in. The next ordinary row is then refused for its number of cells. But if none follows, the file is read as having no rows, as `note,mark,height_m,"remark` is when its only other line is `up 6",A,100,x`. Allowing a header only one line would rule that out.
 
 ## Rules that must always hold
 1. Every mark has a height or is in exactly one cut-off group, and never both.
@@ -12,6 +12,7 @@
 6. A loop follows used sections back to its start, without repeating one, and its misclosure is the exact sum of their signed differences, in whole tenths of a millimeter.
 7. No section or benchmark refers to a mark that doesn't exist. A section runs between the marks that its row names, in that direction, and a benchmark's height belongs to the mark that its row names.
 8. A warning never changes which sections are used, or any result.
+9. A line that could be a whole row is never read as part of another row. That's a line with at least as many commas, quoted or not, as the header has between its columns.
 
 ## Other rules
 - A condition is refused if it names something that isn't a tag, or compares different kinds, as `epoch = '2019'` does. So a typo can't leave every section undecided.
@@ -21,7 +22,7 @@
 - Each comparison with a blank tag is unknown by itself, so `instrument != 'DL-2'` leaves a section with no instrument undecided. `unknown or true` is true and `unknown and false` is false, but `observer = 'Kim' or observer != 'Kim'` is undecided. So are `observer like '%'` and `observer in ()`.
 - A chosen section counts as used even in a cut-off group, where its marks get no height.
 - Names and tags are case-sensitive, and spaces around a cell are dropped. A name can't be blank, and neither can hold a control character.
-- A quoted cell can have line breaks if its column is ignored. Such a row is strict CSV, with no spaces outside its quotes. It's refused if the cell looks like the rows between two ditto marks (`"`), which means that it has a comma, and starts and ends with a comma or a line break.
+- A quoted cell can have line breaks if its column is ignored. Such a row is strict CSV, with no spaces outside its quotes.
 - Text that reads the same is the same, in all four files. Any kind of space counts as a plain one, invisible characters are dropped, and an accent can be typed with its letter or after it. Joiners and variation selectors are kept after a character that isn't ASCII, since some scripts spell with them.
 - Quoted text in a condition is refused if it has a control character. With `=`, `!=`, `in` or `like`, it's also refused if it starts or ends with a space, as `'DL-2 '` does.
 - A mark, a benchmark or a section's name can't be listed twice. Two marks can have any number of sections, but a section can't start and end at one mark.

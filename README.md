@@ -18,6 +18,8 @@ Three are CSV, with a header. Columns can be in any order, and others are ignore
 
 `difference_m` is the height of `to` minus that of `from`. Heights and differences have at most four decimal places. `epoch` is a number, such as 2019 or 2019.5. Leave a tag blank if it wasn't recorded.
 
+A quoted note in an ignored column can run over several lines. But so that a stray quote can't swallow rows, a row or a header is refused if any line after its first has at least as many commas as the header has between its columns. Every comma on that line counts, quoted or not, so a real note with that many is refused too. The commas between the cells after a note also count, so long notes are best kept in the last column.
+
 The `--condition` file holds one condition on `epoch`, `instrument` and `observer`, such as any of these:
 
     epoch >= 2019 and instrument != 'DL-2'
@@ -60,5 +62,5 @@ These are **only tested**:
 - What a condition means. Drawn conditions, with every operator and with tags that may be blank, are compared with a plain account of true, false and undecided.
 - Which comparisons are checked for a warning, and the warnings' words and order. They're compared with a plain account too, on drawn conditions and sections.
 - That each height is the least-squares solution, rounded to 0.01 mm. Surveys of up to 12 marks are compared with an exact solver, over the whole range of lengths, heights and differences. There's also a line of 10,000 sections, and a network of 100,000 marks. The solver uses floats, so a loop that fails to close by a million kilometers or more can leave the last digits wrong.
-- Reading the files, which includes finding every row in them, and printing the report. Drawn files go through the whole command, and each printed table is compared with plain models. Files that read the same, but have other spaces, invisible characters or accents typed another way, have to give the same report.
+- Reading the files, which includes finding every row in them and refusing a quote that takes in a row, and printing the report. Drawn files go through the whole command, and each printed table is compared with plain models. Files that read the same, but have other spaces, invisible characters or accents typed another way, have to give the same report.
 - That the program finishes without a crash.

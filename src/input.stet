@@ -85,11 +85,9 @@ fn each_row<Row: csv.Csv + Owned>(file: Str, add: fn(Row) fails survey.Refusal) 
   var has_header = false
   {
     for line in text.lines() {
-      match read_line(edit reader, line) {
-        :row if reader.row.any(cell => is_between_ditto_marks(cell)) => {
-          problem = "a quote by itself, such as a ditto mark, joins the next rows to this one"
-          fail BadInput { message: "{problem}, on line {reader.line}" }
-        }
+      outcome = read_line(edit reader, line)
+      if not reader.is_mid_row() { check_later_lines(reader) }
+      match outcome {
         :row => add(reader.decode<Row>(csv.RecordOptions { trim_cells: true }))
         :invalid(kind) => fail csv.ParseError { line: reader.error_line(), kind }
         :need_input if not has_header and not reader.names.is_empty() => {
@@ -100,7 +98,12 @@ fn each_row<Row: csv.Csv + Owned>(file: Str, add: fn(Row) fails survey.Refusal) 
       }
     }
 
-    if reader.end() is :invalid(kind) { fail csv.ParseError { line: reader.error_line(), kind } }
+    if reader.end() is :invalid(kind) {
+      // If the quote that's still open is on a later line, an earlier one may be the real mistake.
+      if reader.error_line() > reader.line { check_later_lines(reader) }
+      fail csv.ParseError { line: reader.error_line(), kind }
+    }
+
     if not has_header { check_header([], csv.column_names<Row>()) }
   } catch e {
     message = match e {
@@ -122,13 +125,20 @@ fn read_line(edit reader: csv.LineReader, line: Str) -> csv.LineResult {
   reader.add_line(csv.repair(line, ',', csv.Leniency { trim_around_quotes: true }))
 }
 
-// CSV takes two ditto marks for the quotes around one cell. Each mark is alone in its own cell, so
-// the text between them starts and ends with a comma or a line break.
-fn is_between_ditto_marks(cell: Str) -> Bool {
-  if not cell.has('\n') or not cell.has(',') { return false }
-  text = cell.trim_chars(ascii_set(" \t")).bytes
-  text.first() is some(',' | '\n') and text.last() is some(',' | '\n')
+// Refuses a row if any line after its first could be a row itself. A stray quote or a ditto mark
+// opens a cell that runs on to the next quote, and CSV can't tell that from a real note.
+fn check_later_lines(reader: csv.LineReader) {
+  (first, some(later)) = reader.raw_lines().cut('\n') else return
+
+  // A header that's broken has no names, so its first line stands for it.
+  separators = if reader.names.is_empty() { commas_in(first) } else { reader.names.size - 1 }
+  if later.split('\n').any(line => commas_in(line) >= separators) {
+    problem = "a quote takes in a line with enough commas to be a row"
+    fail BadInput { message: "{problem}, in the row that starts on line {reader.line}" }
+  }
 }
+
+fn commas_in(line: [u8]) -> Int { line.count(byte => byte == ',') }
 
 // Without this, a file that lacks its header would lose its only row in silence.
 fn check_header(names: [Text], columns: [Text]) {

@@ -43,8 +43,9 @@ test "ditto marks after spaces don't turn the row between them into a note" {
 test "ditto marks in a column of notes don't swallow a section" {
   var survey = two_marks()
   rows = "r,A,B,1,1,,,,rain\ns,A,B,1,1,,,,\"\nt,A,B,1.01,1,,,,\"\n"
+  problem = "a quote takes in a line with enough commas to be a row"
   expect add_sections(edit survey, header.replace("\n", ",note\n") + rows) fails BadInput {
-    message: "a quote by itself, such as a ditto mark, joins the next rows to this one, on line 3",
+    message: "{problem}, in the row that starts on line 3",
   }
 }
 
@@ -135,7 +136,10 @@ fn with_other_columns(edit rng: Rng, take rows: List<List<Text>>) -> File {
 // Returns whether `read` accepts the file, which it must unless the file has a row to refuse.
 fn File.is_accepted_by(self, read: fn(Str) fails BadInput) -> Bool {
   read(@text) catch e {
-    expect @refused_row is some(line) and blames_quote(e, line)
+    if not (@refused_row is some(line) and blames_quote(e, line)) {
+      panic("{e.message} is the wrong answer for {@text}")
+    }
+
     return false
   }
 
@@ -148,7 +152,7 @@ fn blames_quote(problem: BadInput, line: Int) -> Bool {
 }
 
 fn written(edit rng: Rng, cell: Str, is_padded: Bool) -> Text {
-  is_quoted = cell.has(',') or cell.has('"') or rng.chance(0.25)
+  is_quoted = cell.has(',') or cell.has('"') or cell.has('\n') or rng.chance(0.25)
   text = if is_quoted { "\"{cell.replace("\"", "\"\"")}\"" } else { cell }
   if not is_padded { return text }
   pick(edit rng, spaces) + text + pick(edit rng, spaces)
