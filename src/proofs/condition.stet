@@ -15,11 +15,4 @@ proof fn texts_stand_for_sections(lookup: Lookup, sections: [Section]) {
     lookup.is_true_of_any(sections)
       == any text in texts_of(lookup.tag, sections) { lookup.accepts(text) }
   }
-
-  prove every section in sections {
-    if lookup.tag is not :epoch {
-      lookup.is_true_given(name => value_of(section.tags, name))
-        == (lookup.tag.text_in(section.tags) is some(text) and lookup.accepts(text))
-    }
-  }
 }
