@@ -43,7 +43,7 @@ def adjust(marks, benchmarks, sections):
         "benchmarks": ["mark,height_m", *(f"{mark},{h}" for mark, h in benchmarks.items())],
         "sections": ["section,from,to,difference_m,length_km,epoch,instrument,observer"]
         + [f"{name},{','.join(map(str, s))},DL-3,Kim" for name, s in sections.items()],
-        "condition": ["epoch >= 2019"],
+        "condition": ["epoch >= 2019 and instrument != 'DL3' and observer starts_with 'k'"],
     }
     command = [os.environ["PROGRAM"]]
     for name, lines in files.items():
@@ -52,6 +52,7 @@ def adjust(marks, benchmarks, sections):
         command += [f"--{name}", name]
 
     report = subprocess.run(command, check=True, stdout=subprocess.PIPE, text=True).stdout
+    assert report.splitlines()[2:4] == ["Warning: no section has instrument = 'DL3'", ""]
     return [[row.split() for row in table.splitlines()[2:]] for table in report.split("\n\n")[1:]]
 
 
