@@ -1,7 +1,7 @@
 # Notes
 
 ## Open questions about the spec
-- **Should a header that runs over several lines be held to a stricter rule?** We say no, and count its columns as CSV reads them. If a file has two columns that are ignored, a stray quote in the header's later one can close in a row's earlier one, which makes the header wider than the lines that it took in. The next ordinary row is then refused for its number of cells. But if none follows, the file is read as having no rows, as `note,mark,height_m,"remark` is when its only other line is `up 6",A,100,x`. Allowing a header only one line would rule that out.
+None.
 
 ## Rules that must always hold
 1. Every mark has a height or is in exactly one cut-off group, and never both.
@@ -13,6 +13,9 @@
 7. No section or benchmark refers to a mark that doesn't exist. A section runs between the marks that its row names, in that direction, and a benchmark's height belongs to the mark that its row names.
 8. A warning never changes which sections are used, or any result.
 9. A line that could be a whole row is never read as part of another row. That's a line with at least as many commas, quoted or not, as the header has between its columns.
+10. With a tolerance, a height is marked `unchecked` exactly when leaving out some one used section would cut its mark off.
+11. A loop or section is over exactly when the size of its misclosure exceeds its allowance, as shown, and each such section is listed once.
+12. A tolerance never changes which sections are used, or any height, residual, loop or cut-off group.
 
 ## Other rules
 - A condition is refused if it names something that isn't a tag, or compares different kinds, as `epoch = '2019'` does. So a typo can't leave every section undecided.
@@ -23,6 +26,7 @@
 - A chosen section counts as used even in a cut-off group, where its marks get no height.
 - Names and tags are case-sensitive, and spaces around a cell are dropped. A name can't be blank, and neither can hold a control character.
 - A quoted cell can have line breaks if its column is ignored. Such a row is strict CSV, with no spaces outside its quotes.
+- A header can run over several lines too, and its columns are counted as CSV reads them. So a stray quote in it can close in a later line that has fewer commas, and if no row follows, the file is read as having none. `note,mark,height_m,"remark` is, when its only other line is `up 6",A,100,x`.
 - Text that reads the same is the same, in all four files. Any kind of space counts as a plain one, invisible characters are dropped, and an accent can be typed with its letter or after it. Joiners and variation selectors are kept after a character that isn't ASCII, since some scripts spell with them.
 - Quoted text in a condition is refused if it has a control character. With `=`, `!=`, `in` or `like`, it's also refused if it starts or ends with a space, as `'DL-2 '` does.
 - A mark, a benchmark or a section's name can't be listed twice. Two marks can have any number of sections, but a section can't start and end at one mark.
@@ -33,6 +37,12 @@
 - Heights are rounded to 0.01 mm, and residuals are worked out from the rounded heights, so they close every loop exactly.
 - Marks and sections are reported in the order of their files, and groups in the order of their first marks. Excluded sections are only counted.
 - The loops are one independent set, of which every other loop is a combination. They tend to be small, but needn't be the smallest, and may change if the files' rows are reordered.
-- A line between two benchmarks isn't a loop, and gets no misclosure. Its disagreement shows in its residuals.
+- A line between two benchmarks isn't a loop, and isn't listed as one. Its disagreement shows in its residuals, and with a tolerance, in its sections' misclosures.
 - A loop is adjusted however badly it closes. If it misses by a million kilometers or more, its heights can be wrong with no warning: by 0.16 mm at 10 million km, and 11 mm at 100 million km.
+- A tolerance K is above 0 and at most 1000 mm per root km, with at most two decimal places. An allowance is K × √length, in whole tenths of a millimeter, and at least 1.
+- A section's misclosure is its observed difference minus the one that an adjustment without it would give. Its allowance is for its own length plus the equivalent length between its marks without it, with all benchmarks as one point.
+- A section is `unchecked` if leaving it out would make one more cut-off group. Loops and sections in cut-off groups are checked, but don't count toward the error of 1 km.
+- The sections that are over are listed worst first, by the size of the misclosure shown divided by the allowance shown, with ties in file order. They're still used, and the exit code is still 0.
+- The errors of 1 km and of the heights come from the residuals before any rounding, and are unknown if the redundancy is 0. A benchmark's is always 0.
+- Each figure that a tolerance adds is rounded to the nearest, either way at an exact half. They have to be right for lengths from 1 m to 100 km, and 200,000 sections in lines between junctions have to take only seconds.
 - Dense meshes, and marks with tens of thousands of sections, needn't be fast, since leveling runs in lines between junctions. Their time grows much faster than their size.
