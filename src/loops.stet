@@ -3,7 +3,7 @@ part proofs/loops
 
 import ./network { Network }
 import ./parts { Parts, order_counts_parts }
-import ./survey { FineMeters, Meters }
+import ./survey { FineMeters, Kilometers, Meters }
 
 // One link of a loop. It's walked forward if that's from its start to its end.
 pub data Step { link: Size, is_forward: Bool }
@@ -15,6 +15,10 @@ pub data Loop { steps: List<Step>, misclosure: Int }
 pub fn Step.from(self, network: Network) -> Size {
   link = network.links[@link]
   if @is_forward { link.from } else { link.to }
+}
+
+pub fn Loop.length(self, network: Network) -> Kilometers {
+  @steps.sum(step => network.links[step.link].length)
 }
 
 // Whether each step leaves the mark that the one before it reached, the last returns to the first,

@@ -5,18 +5,20 @@ import system
 import ./adjustment { adjust }
 import ./condition { Condition }
 import ./input
+import ./quality { Tolerance, assess }
 import ./report
 import ./survey { Survey }
 
 // Adjusts the leveling sections that a saved condition chooses.
 data Options {
-  marks: cli.File,       // CSV with the column mark
-  benchmarks: cli.File,  // CSV with the columns mark and height_m
-  sections: cli.File,    // CSV with section, from, to, difference_m, length_km and the three tags
-  condition: cli.File,   // the saved condition, such as: epoch >= 2019 and instrument != 'DL-2'
+  marks: cli.File,        // CSV with the column mark
+  benchmarks: cli.File,   // CSV with the columns mark and height_m
+  sections: cli.File,     // CSV with section, from, to, difference_m, length_km and the three tags
+  condition: cli.File,    // the saved condition, such as: epoch >= 2019 and instrument != 'DL-2'
+  tolerance: Tolerance?,  // check the results against K mm per root km
 }
 
-Options is cli.Cli
+Options is cli.Cli { tolerance as "--tolerance K" }
 
 data Failure { exit_code: u8, message: Text }
 
@@ -46,7 +48,9 @@ fn read_survey(options: Options) -> Survey {
 fn run(options: Options) {
   survey = read_survey(options)
   condition = parse_file(options.condition, text => Condition.parse(text))
-  text = report.report(survey, condition, adjust(survey, condition))
+  adjustment = adjust(survey, condition)
+  quality = options.tolerance.map(tolerance => assess(adjustment, tolerance))
+  text = report.report(survey, condition, adjustment, quality)
   io.with_stdout(add => add(text)) catch e {
     fail Failure { exit_code: lost_output, message: "the report is incomplete: {e.unquoted()}" }
   }

@@ -507,3 +507,35 @@ test "files that read the same give the same report" (seed: u64) with scenarios 
     expect plain.exit_code == 0 and run_command(arguments) == plain
   })
 }
+
+test "a tolerance is above 0 and at most 1000, with at most two places" with scenarios {
+  with_tool(() => {
+    for (given, shown) in [("0.01", "0.01"), ("2.5", "2.50"), ("1000", "1000.00")] {
+      outcome = run_command("{arguments} --tolerance {given}")
+      expect outcome.stdout.lines()[3] == "Tolerance: {shown} mm per root km"
+    }
+
+    for wrong in [
+      "0", "2.555", "0.001", "-4", "1000.01", "4mm", "2,5", "nan", "", "4 --tolerance 4",
+    ] {
+      outcome = run_command("{arguments} --tolerance {wrong}")
+      expect outcome.exit_code == 2
+        and outcome.stdout == ""
+        and outcome.stderr.contains("tolerance")
+    }
+  })
+}
+
+test "a loop is over once the allowance shown is less than its misclosure" with scenarios {
+  (tolerance, figures) = each(("1.71", "30  ok  "), ("1.70", "29  over"))
+  printed = """
+    Loop misclosures
+      loop  misclosure (0.1 mm)  allowed (0.1 mm)  check  length (km)  route
+         1                  -30                {figures}         3.000  A [+s2] BM [+s1] A
+
+    """
+
+  with_tool(() => {
+    expect run_command("{arguments} --tolerance {tolerance}").stdout.contains(printed)
+  })
+}

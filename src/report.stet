@@ -5,17 +5,26 @@ import ./adjustment { Adjustment }
 import ./condition { Condition, Verdict }
 import ./loops { Step }
 import ./network { Network }
+import ./quality { Check, Quality }
 import ./survey { Kilometers, Survey }
 
 type Millimeters = Decimal(2)
 
-pub fn report(survey: Survey, condition: Condition, adjustment: Adjustment) -> Text {
+// `quality` is none if no tolerance was given.
+pub fn report(
+  survey: Survey,
+  condition: Condition,
+  adjustment: Adjustment,
+  quality: Quality?,
+) -> Text {
+  var opening = summary(condition, adjustment.verdicts) + warnings(survey, condition)
+  if quality is some(found) { opening.add(quality_summary(found)) }
   [
-    summary(condition, adjustment.verdicts) + warnings(survey, condition),
+    opening,
     heights(survey, adjustment),
     cut_off_groups(survey, adjustment),
     residuals(survey, adjustment),
-    misclosures(survey, adjustment),
+    misclosures(survey, adjustment, quality),
     undecided_sections(survey, adjustment.verdicts),
   ].join("\n")
 }
@@ -35,6 +44,8 @@ fn warnings(survey: Survey, condition: Condition) -> Text {
 
   text
 }
+
+fn quality_summary(quality: Quality) -> Text { "Tolerance: {quality.tolerance} mm per root km\n" }
 
 fn heights(survey: Survey, adjustment: Adjustment) -> Text {
   var rows = List<List<Text>>()
@@ -75,16 +86,35 @@ fn residuals(survey: Survey, adjustment: Adjustment) -> Text {
   )
 }
 
-fn misclosures(survey: Survey, adjustment: Adjustment) -> Text {
+fn misclosures(survey: Survey, adjustment: Adjustment, quality: Quality?) -> Text {
   var rows = List<List<Text>>()
   for index, circuit in adjustment.loops {
-    length: Kilometers = circuit.steps.sum(step => adjustment.network.links[step.link].length)
-    path = route(survey, adjustment.network, circuit.steps)
-    rows.push(["{index + 1}", "{circuit.misclosure}", kilometers(length), path])
+    figures: List<Text> = if quality is some(found) {
+      check_cells(found.loops[index])
+    } else {
+      ["{circuit.misclosure}"]
+    }
+
+    length = kilometers(circuit.length(adjustment.network))
+    rows.push(
+      ["{index + 1}"] + figures + [length, route(survey, adjustment.network, circuit.steps)]
+    )
   }
 
-  header: List<Text> = ["loop", "misclosure (0.1 mm)", "length (km)", "route"]
-  titled_table("Loop misclosures", header, [:right, :right, :right], rows)
+  columns = if quality is none { check_columns[..1] } else { check_columns[..] }
+  titled_table(
+    "Loop misclosures",
+    ["loop"] + columns + ["length (km)", "route"],
+    [:right] + check_alignments[..columns.size] + [:right],
+    rows,
+  )
+}
+
+const check_columns: List<Text> = ["misclosure (0.1 mm)", "allowed (0.1 mm)", "check"]
+const check_alignments: List<unicode.Align> = [:right, :right, :left]
+
+fn check_cells(check: Check) -> List<Text> {
+  ["{check.misclosure}", "{check.allowance}", if check.is_over() { "over" } else { "ok" }]
 }
 
 // Writes a loop as in `A [+s2] B [-s7] A`, where the sign is the one that a difference is given.
