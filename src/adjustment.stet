@@ -117,12 +117,5 @@ fn levels_of(network: Network, parts: Parts) -> List<FineMeters> {
     if fixed is some(height) { result[mark].units == 10 * height.units }
   }
 
-  var held = network.fixed_heights
-  for root in parts.roots {
-    invariant every mark, fixed in network.fixed_heights { fixed is none or held[mark] == fixed }
-
-    if held[root] is none { held[root] = 0 }
-  }
-
-  least_squares.solve(held, network.links)
+  least_squares.solve(parts.held_heights(network), network.links)
 }

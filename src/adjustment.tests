@@ -1,30 +1,7 @@
 // Compares the adjustment of generated surveys with the slow models in samples.tests.
-import decimal
 import random
 import ./samples { Row, Sample, extreme_sample_from, rounding, sample_from }
-import ./survey { Height, Kilometers, Meters, Section, Tags }
-
-fn Sample.adjusted(self) -> Adjustment {
-  var survey = Survey.new()
-  for mark, fixed_height in @fixed_heights {
-    survey.add_mark("m{mark}")
-    if fixed_height is some(height) { survey.add_benchmark("m{mark}", height) }
-  }
-
-  for index, row in @rows {
-    year = match row.age {
-      :recent => "2019"
-      :earlier => "2018"
-      :undated => ""
-    }
-
-    tags = Tags { epoch: decimal.Unbounded.read(year) }
-    section = Section { difference: row.difference, length: row.length, tags }
-    survey.add_section("s{index}", "m{row.from}", "m{row.to}", section)
-  }
-
-  adjust(survey, Condition.parse("epoch >= 2019"))
-}
+import ./survey { Height, Kilometers, Meters }
 
 test "a section is used exactly when the condition is true for it" {
   sample = sample_from(u64(each(0..200)))

@@ -2,6 +2,7 @@
 part proofs/parts
 
 import ./network { Hops, Network, link_extends_path }
+import ./survey { Height }
 
 pub data Parts {
   // For each mark, the mark that stands for its part. That's a benchmark if the part has one.
@@ -113,6 +114,18 @@ fn Search.visit_part(edit self, network: Network, root: Size) {
 
     next += 1
   }
+}
+
+// Returns the heights to hold: each benchmark's, and 0 for the root of a part that has none.
+pub fn Parts.held_heights(self, network: Network) -> List<Height?> {
+  var held = network.fixed_heights
+  for root in @roots {
+    invariant every mark, fixed in network.fixed_heights { fixed is none or held[mark] == fixed }
+
+    if held[root] is none { held[root] = 0 }
+  }
+
+  held
 }
 
 // Returns the marks of each part that has no benchmark, by the part's root.

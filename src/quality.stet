@@ -1,5 +1,7 @@
 // Judges an adjustment against a tolerance. It only reads the adjustment, so it changes no result.
 import ./adjustment { Adjustment }
+import ./bridges { Bridges }
+import ./parts { Parts }
 
 // In millimeters per root kilometer.
 pub type Tolerance = Decimal(2) where 0 < it <= 1000
@@ -14,15 +16,25 @@ pub fn Check.is_over(self) -> Bool { @misclosure.abs() > @allowance }
 pub data Quality {
   tolerance: Tolerance,
   loops: List<Check>,  // one for each loop
+  // for each mark, whether it has a height that rests on some one section
+  is_unchecked: List<Bool>,
 }
 
 pub fn assess(adjustment: Adjustment, tolerance: Tolerance) -> Quality {
+  network = adjustment.network
+  parts = Parts.of(network)
+  held = parts.held_heights(network)
+  bridges = Bridges.of(network, held)
+  is_unchecked = List.filled_by(network.mark_count(), mark => {
+    network.is_benchmark(parts.roots[mark]) and bridges.is_beyond[mark]
+  })
+
   loops = adjustment.loops.map(circuit => {
-    millimeters = F64(circuit.length(adjustment.network).units)
+    millimeters = F64(circuit.length(network).units)
     Check { misclosure: circuit.misclosure, allowance: allowance(tolerance, millimeters) }
   })
 
-  Quality { tolerance, loops }
+  Quality { tolerance, loops, is_unchecked }
 }
 
 // Returns the allowance for a route of this length. It's in millimeters so that a float holds a

@@ -21,7 +21,7 @@ pub fn report(
   if quality is some(found) { opening.add(quality_summary(found)) }
   [
     opening,
-    heights(survey, adjustment),
+    heights(survey, adjustment, quality),
     cut_off_groups(survey, adjustment),
     residuals(survey, adjustment),
     misclosures(survey, adjustment, quality),
@@ -47,12 +47,13 @@ fn warnings(survey: Survey, condition: Condition) -> Text {
 
 fn quality_summary(quality: Quality) -> Text { "Tolerance: {quality.tolerance} mm per root km\n" }
 
-fn heights(survey: Survey, adjustment: Adjustment) -> Text {
+fn heights(survey: Survey, adjustment: Adjustment, quality: Quality?) -> Text {
   var rows = List<List<Text>>()
   for mark, adjusted in adjustment.heights {
     height = adjusted else continue
     var row: List<Text> = [survey.mark_name(mark), height.text()]
     if adjustment.network.is_benchmark(mark) { row.push("held") }
+    if quality is some(found) and found.is_unchecked[mark] { row.push("unchecked") }
     rows.push(row)
   }
 

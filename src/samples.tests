@@ -1,7 +1,10 @@
 // Generated surveys, and slow models of their adjustment that are written from the spec.
 import big { Integer }
+import decimal
 import random
-import ./survey { Height, Kilometers, Meters }
+import ./adjustment { Adjustment, adjust }
+import ./condition { Condition }
+import ./survey { Height, Kilometers, Meters, Section, Survey, Tags }
 
 // The condition is true of a recent section, and can't decide an undated one.
 pub type Age = recent | earlier | undated
@@ -60,7 +63,37 @@ fn extreme_height(edit rng: random.Rng) -> Meters {
   Meters.units(if rng.chance(0.5) { size } else { -size })
 }
 
+// Runs the real adjustment on the sample.
+pub fn Sample.adjusted(self) -> Adjustment {
+  var survey = Survey.new()
+  for mark, fixed_height in @fixed_heights {
+    survey.add_mark("m{mark}")
+    if fixed_height is some(height) { survey.add_benchmark("m{mark}", height) }
+  }
+
+  for index, row in @rows {
+    year = match row.age {
+      :recent => "2019"
+      :earlier => "2018"
+      :undated => ""
+    }
+
+    tags = Tags { epoch: decimal.Unbounded.read(year) }
+    section = Section { difference: row.difference, length: row.length, tags }
+    survey.add_section("s{index}", "m{row.from}", "m{row.to}", section)
+  }
+
+  adjust(survey, Condition.parse("epoch >= 2019"))
+}
+
 pub fn Sample.chosen_rows(self) -> List<Row> { @rows.filter(row => row.age is :recent) }
+
+// Leaves out the chosen row that's at this position among them.
+pub fn Sample.without(self, index: Size) -> Sample {
+  var rows = @chosen_rows()
+  _ = rows.remove(index)
+  Sample { ..self, rows }
+}
 
 // Labels each mark with the lowest mark that the chosen sections connect it to.
 pub fn Sample.labels(self) -> List<Int> {
@@ -82,6 +115,20 @@ pub fn Sample.parts_without_benchmark(self) -> List<List<Size>> {
   marks
     .map(label => marks.filter(mark => labels[mark] == label))
     .filter(part => not part.is_empty() and part.all(mark => @fixed_heights[mark] is none))
+}
+
+pub fn Sample.is_cut_off(self, mark: Size) -> Bool {
+  @parts_without_benchmark().any(group => group.has(mark))
+}
+
+// Whether leaving out this chosen row would make one more cut-off group.
+pub fn Sample.is_unchecked_row(self, index: Size) -> Bool {
+  @without(index).parts_without_benchmark().size == @parts_without_benchmark().size + 1
+}
+
+// Whether leaving out some one chosen row would cut this mark off.
+pub fn Sample.is_unchecked_mark(self, mark: Size) -> Bool {
+  List.filled_by(@chosen_rows().size, index => @without(index)).any(less => less.is_cut_off(mark))
 }
 
 // Solves the normal equations by Gauss-Jordan elimination. It holds the benchmarks, and the last
