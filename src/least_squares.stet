@@ -6,16 +6,17 @@
 // elimination on the normal equations, except that a weight is never subtracted, so it stays
 // accurate when a very short section meets a very long one.
 import ./network { Link }
+import ./real { Real, from_decimal, whole }
 import ./survey { FineMeters, Height, Meters, fine }
 
 // An estimate of how far one node is above another, in meters. That's `weighted_rise / weight`, so
 // adding two ties gives their weighted mean.
-type Tie { weight: F64 = 0, weighted_rise: F64 = 0 }
+type Tie<R: Real> { weight: R, weighted_rise: R }
 
 // For each node, how far it is above each of its neighbors, where a mark's height is counted from a
 // guess at it. The nodes are the marks and then the datum, whose height is 0. The datum takes over
 // the ties of every held mark.
-type Mesh { ties: List<Map<Size, Tie>> }
+type Mesh<R: Real> { ties: List<Map<Size, Tie<R>>> }
 
 // In meters. Floats that are larger than this could drift by 0.01 mm along a line of sections.
 const largest_accurate_offset = 100_000.0
@@ -48,39 +49,45 @@ fn rounded<D: Decimal>(meters: F64) -> D {
 
 // Returns how far the solution is above each guess, in meters. A held mark's guess is its height.
 fn offsets_from(guesses: [Meters], held: [Height?], links: [Link]) -> List<F64> {
-  var mesh = Mesh.of(guesses, held, links)
+  var mesh = Mesh<F64>.of(guesses, held, links)
   removed = mesh.remove_free_marks(held)
+  mesh.offsets(removed)
+}
 
-  var offsets = List.filled(held.size, 0.0)
+// Puts the marks back in reverse, and returns how far each is above its guess.
+fn Mesh.offsets(self, removed: [Size]) -> List<R> {
+  var offsets = List.filled(@datum(), whole<R>(0))
   for mark in reverse removed {
-    var total = Tie {}
-    for neighbor, tie in mesh.ties[mark] {
-      base = if neighbor == mesh.datum() { 0.0 } else { offsets[neighbor] }
-      total.add(tie.weight, tie.weight * base + tie.weighted_rise)
+    var total = Tie<R>.empty()
+    for neighbor, tie in @ties[mark] {
+      base = if neighbor == @datum() { whole<R>(0) } else { offsets[neighbor] }
+      total.add(tie.weight, tie.weight.times(base).plus(tie.weighted_rise))
     }
 
-    offsets[mark] = total.weighted_rise / total.weight
+    offsets[mark] = total.weighted_rise.over(total.weight)
   }
 
   offsets
 }
 
-fn Tie.add(edit self, weight: F64, weighted_rise: F64) {
-  @weight += weight
-  @weighted_rise += weighted_rise
+fn Tie.empty() -> Tie<R> { Tie { weight: whole<R>(0), weighted_rise: whole<R>(0) } }
+
+fn Tie.add(edit self, weight: R, weighted_rise: R) {
+  @weight = @weight.plus(weight)
+  @weighted_rise = @weighted_rise.plus(weighted_rise)
 }
 
-fn Mesh.of(guesses: [Meters], held: [Height?], links: [Link]) -> Mesh {
-  var mesh = Mesh { ties: List.filled(held.size + 1, Map<Size, Tie>()) }
+fn Mesh.of(guesses: [Meters], held: [Height?], links: [Link]) -> Mesh<R> {
+  var mesh = Mesh { ties: List.filled(held.size + 1, Map<Size, Tie<R>>()) }
   for link in links {
     from = if held[link.from] is none { link.from } else { mesh.datum() }
     to = if held[link.to] is none { link.to } else { mesh.datum() }
     if from == to { continue }  // A link between held marks can't move anything.
 
-    rise = F64(guesses[link.from] + link.difference - guesses[link.to])
-    weight = 1 / F64(link.length)
-    mesh.ties[to].get_or_insert(from, Tie {}).add(weight, weight * rise)
-    mesh.ties[from].get_or_insert(to, Tie {}).add(weight, -weight * rise)
+    rise: R = from_decimal(guesses[link.from] + link.difference - guesses[link.to])
+    weight = whole<R>(1).over(from_decimal(link.length))
+    mesh.ties[to].get_or_insert(from, Tie.empty()).add(weight, weight.times(rise))
+    mesh.ties[from].get_or_insert(to, Tie.empty()).add(weight, weight.times(rise).negated())
   }
 
   mesh
@@ -117,15 +124,23 @@ fn Mesh.remove_free_marks(edit self, held: [Height?]) -> List<Size> {
 // give its height once theirs are known.
 fn Mesh.remove(edit self, mark: Size) {
   star = @ties[mark].map((neighbor, tie) => (neighbor, tie))
-  total_weight = star.sum(((_, tie)) => tie.weight)
+  total_weight = @total_weight(mark)
   for (node, near) in star {
     edit ties = @ties[node]
     _ = ties.swap_remove(mark)
     for (other, far) in star {
       if other == node { continue }
-      weight = near.weight * far.weight
-      weighted_rise = near.weight * far.weighted_rise - far.weight * near.weighted_rise
-      ties.get_or_insert(other, Tie {}).add(weight / total_weight, weighted_rise / total_weight)
+      weight = near.weight.times(far.weight)
+      weighted_rise =
+        near.weight.times(far.weighted_rise).minus(far.weight.times(near.weighted_rise))
+      edit tie = ties.get_or_insert(other, Tie.empty())
+      tie.add(weight.over(total_weight), weighted_rise.over(total_weight))
     }
   }
+}
+
+fn Mesh.total_weight(self, mark: Size) -> R {
+  var total = whole<R>(0)
+  for _, tie in @ties[mark] { total = total.plus(tie.weight) }
+  total
 }
