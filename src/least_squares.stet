@@ -6,7 +6,7 @@
 // elimination on the normal equations, except that a weight is never subtracted, so it stays
 // accurate when a very short section meets a very long one.
 import ./network { Link }
-import ./real { Real, from_decimal, whole }
+import ./real { Real, Wide, from_decimal, whole }
 import ./survey { FineMeters, Height, Meters, fine }
 
 // An estimate of how far one node is above another, in meters. That's `weighted_rise / weight`, so
@@ -41,6 +41,36 @@ pub fn solve(held: [Height?], links: [Link]) -> List<FineMeters> {
     if held[mark] is some(height) { return fine(height) }
     fine(guesses[mark]) + rounded<FineMeters>(offsets[mark])
   })
+}
+
+// How the solution fits one link, before any rounding. The residual is in meters. The equivalent
+// length is between the link's marks, in kilometers, and counts the link itself.
+pub data Fit { residual: Wide, equivalent_length: Wide }
+
+pub data Analysis {
+  fits: List<Fit>,              // one for each link
+  lengths_to_held: List<Wide>,  // for each mark, its equivalent length to all the held marks
+}
+
+// Solves again in wide numbers, and finds the equivalent lengths. Floats won't do, since a short
+// link in a long route differs from its equivalent length only in their last digits.
+pub fn analyze(held: [Height?], links: [Link]) -> Analysis {
+  guesses: List<Meters> = held.map(height => height else 0)
+  var mesh = Mesh<Wide>.of(guesses, held, links)
+  removed = mesh.remove_free_marks(held)
+  offsets = mesh.offsets(removed)
+  spans = mesh.spans(removed)
+  fits = links.map(link => {
+    rise: Wide = from_decimal(rise_above_guesses(link, guesses))
+    Fit {
+      residual: offsets[link.to].minus(offsets[link.from]).minus(rise),
+      equivalent_length: spans.between(node_of(link.from, held), node_of(link.to, held)),
+    }
+  })
+
+  lengths_to_held =
+    List.filled_by(held.size, mark => spans.between(node_of(mark, held), mesh.datum()))
+  Analysis { fits, lengths_to_held }
 }
 
 fn rounded<D: Decimal>(meters: F64) -> D {
@@ -80,17 +110,25 @@ fn Tie.add(edit self, weight: R, weighted_rise: R) {
 fn Mesh.of(guesses: [Meters], held: [Height?], links: [Link]) -> Mesh<R> {
   var mesh = Mesh { ties: List.filled(held.size + 1, Map<Size, Tie<R>>()) }
   for link in links {
-    from = if held[link.from] is none { link.from } else { mesh.datum() }
-    to = if held[link.to] is none { link.to } else { mesh.datum() }
+    (from, to) = (node_of(link.from, held), node_of(link.to, held))
     if from == to { continue }  // A link between held marks can't move anything.
 
-    rise: R = from_decimal(guesses[link.from] + link.difference - guesses[link.to])
+    rise: R = from_decimal(rise_above_guesses(link, guesses))
     weight = whole<R>(1).over(from_decimal(link.length))
     mesh.ties[to].get_or_insert(from, Tie.empty()).add(weight, weight.times(rise))
     mesh.ties[from].get_or_insert(to, Tie.empty()).add(weight, weight.times(rise).negated())
   }
 
   mesh
+}
+
+// A held mark's node is the datum.
+fn node_of(mark: Size, held: [Height?]) -> Size {
+  if held[mark] is none { mark } else { held.size }
+}
+
+fn rise_above_guesses(link: Link, guesses: [Meters]) -> Meters {
+  guesses[link.from] + link.difference - guesses[link.to]
 }
 
 fn Mesh.datum(self) -> Size { @ties.size - 1 }
@@ -143,4 +181,43 @@ fn Mesh.total_weight(self, mark: Size) -> R {
   var total = whole<R>(0)
   for _, tie in @ties[mark] { total = total.plus(tie.weight) }
   total
+}
+
+// For each node, its equivalent length to the datum, and to each neighbor that it had when it was
+// removed. That covers every link's two ends, and every pair of one mark's neighbors.
+type Spans<R: Real> { lengths: List<Map<Size, R>> }
+
+fn Spans.between(self, node: Size, other: Size) -> R {
+  if node == other { return whole<R>(0) }
+  @lengths[node].get(other) else @lengths[other].get(node) else panic("the two nodes were tied")
+}
+
+// Puts the marks back in reverse. An equivalent length is the variance of a height difference, and
+// a mark is at the weighted mean of its neighbors, with a variance of one over its total weight. So
+// its length to another node is that variance, plus the mean of its neighbors' lengths to the node,
+// minus half the mean of their lengths to each other.
+fn Mesh.spans(self, removed: [Size]) -> Spans<R> {
+  var spans = Spans { lengths: List.filled(@ties.size, Map<Size, R>()) }
+  for mark in reverse removed {
+    total_weight = @total_weight(mark)
+    var shares = @ties[mark].map((neighbor, tie) => (neighbor, tie.weight.over(total_weight)))
+    if not @ties[mark].has(@datum()) { shares.push((@datum(), whole<R>(0))) }
+
+    var means = List.filled(shares.size, whole<R>(0))
+    var common = whole<R>(1).over(total_weight)
+    for at, (node, share) in shares {
+      for earlier, (other, other_share) in shares[..at] {
+        length = spans.between(node, other)
+        means[at] = means[at].plus(other_share.times(length))
+        means[earlier] = means[earlier].plus(share.times(length))
+      }
+
+      // So far this mean only covers the earlier neighbors, so each pair is counted once.
+      common = common.minus(share.times(means[at]))
+    }
+
+    for at, (node, _) in shares { spans.lengths[mark][node] = common.plus(means[at]) }
+  }
+
+  spans
 }
