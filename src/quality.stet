@@ -1,7 +1,10 @@
 // Judges an adjustment against a tolerance. It only reads the adjustment, so it changes no result.
 import ./adjustment { Adjustment }
 import ./bridges { Bridges }
+import ./least_squares { Fit, analyze }
+import ./network { Link }
 import ./parts { Parts }
+import ./real { Real, Wide, from_decimal, whole }
 
 // In millimeters per root kilometer.
 pub type Tolerance = Decimal(2) where 0 < it <= 1000
@@ -15,7 +18,8 @@ pub fn Check.is_over(self) -> Bool { @misclosure.abs() > @allowance }
 
 pub data Quality {
   tolerance: Tolerance,
-  loops: List<Check>,  // one for each loop
+  loops: List<Check>,      // one for each loop
+  sections: List<Check?>,  // one for each link, which is none if it's unchecked
   // for each mark, whether it has a height that rests on some one section
   is_unchecked: List<Bool>,
 }
@@ -29,12 +33,35 @@ pub fn assess(adjustment: Adjustment, tolerance: Tolerance) -> Quality {
     network.is_benchmark(parts.roots[mark]) and bridges.is_beyond[mark]
   })
 
+  analysis = analyze(held, network.links)
+  sections = List<Check?>.filled_by(network.links.size, index => {
+    if bridges.is_bridge[index] { return none }
+    section_check(network.links[index], analysis.fits[index], tolerance)
+  })
+
   loops = adjustment.loops.map(circuit => {
     millimeters = F64(circuit.length(network).units)
     Check { misclosure: circuit.misclosure, allowance: allowance(tolerance, millimeters) }
   })
 
-  Quality { tolerance, loops, is_unchecked }
+  Quality { tolerance, loops, sections, is_unchecked }
+}
+
+// Compares a link that isn't a bridge with the adjustment of all the others. Those act as one more
+// link beside it, and the two make a loop. The link's residual takes its share of that loop's
+// misclosure, which is its share of the loop's length.
+fn section_check(link: Link, fit: Fit, tolerance: Tolerance) -> Check {
+  length: Wide = from_decimal(link.length)
+  share = length.minus(fit.equivalent_length).over(length)
+
+  // These are scaled before they're floats, so that an exact half is still one, and every section
+  // of a line rounds it the same way.
+  tenths = fit.residual.over(share).times(whole(-10_000))
+  millimeters = length.over(share).times(whole(1_000_000))
+  Check {
+    misclosure: nearest(tenths.rounded),
+    allowance: allowance(tolerance, millimeters.rounded),
+  }
 }
 
 // Returns the allowance for a route of this length. It's in millimeters so that a float holds a

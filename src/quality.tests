@@ -1,4 +1,6 @@
-import ./samples { sample_from }
+import random
+import ./samples { Row, Sample, extreme_sample_from, is_nearest, sample_from }
+import ./survey { Height, Kilometers, Meters }
 
 test "an allowance is the tolerance times the root of the length, and at least a tenth" {
   expect allowance(4, 4e6) == 80
@@ -19,5 +21,58 @@ test "a height is unchecked exactly when leaving out some one section would cut 
   sample = sample_from(u64(each(0..300)))
   for mark, is_unchecked in assess(sample.adjusted(), 4).is_unchecked {
     expect is_unchecked == (not sample.is_cut_off(mark) and sample.is_unchecked_mark(mark))
+  }
+}
+
+test "a section's figures are those of an exact adjustment without it" (
+  seed: u64,
+  is_extreme: Bool,
+  tolerance: Tolerance,
+) {
+  sample = if is_extreme { extreme_sample_from(seed) } else { sample_from(seed) }
+  checks = assess(sample.adjusted(), tolerance).sections
+  for index, row in sample.chosen_rows() {
+    expect (checks[index] is none) == sample.is_unchecked_row(index)
+    check = checks[index] else continue
+    others = sample.without(index)
+    expect is_nearest(F64(check.misclosure), others.exact_solution().misclosure(row))
+    length = F64(row.length) + others.equivalent_length(row.from, row.to)
+    expect is_nearest(F64(check.allowance), max(10 * F64(tolerance) * length.sqrt(), 1))
+  }
+}
+
+// Returns a route from mark 0 with these lengths, which ends there or at a second benchmark.
+fn lone_route(lengths: [Kilometers], is_loop: Bool, seed: u64) -> Sample {
+  var rng = random.new(seed)
+  var fixed_heights = List<Height?>.filled(lengths.size + Int(not is_loop), none)
+  fixed_heights[0] = 8000
+  if not is_loop { fixed_heights[lengths.size] = 8000 }
+  rows = List.filled_by(lengths.size, mark => {
+    difference = Meters.units(rng.below(2_000_000) - 1_000_000)
+    Row { from: mark, to: (mark + 1) % fixed_heights.size, difference, length: lengths[mark] }
+  })
+
+  Sample { fixed_heights, rows }
+}
+
+test "a section of 1 m gets the whole misclosure of a route of 200,000 km" {
+  lengths = List<Kilometers>.filled_by(2_004, index => if index % 501 == 9 { 0.001 } else { 100 })
+  sample = lone_route(lengths, each(true, false), 1)
+  misclosure = sample.rows.sum(row => row.difference.units)
+  for check in assess(sample.adjusted(), 1000).sections {
+    expect check == Check { misclosure, allowance: 4_472_136 }
+  }
+}
+
+test "a lone loop and its sections round an exact half the same way" (seed: u64) {
+  var rng = random.new(seed)
+  var lengths = List.filled_by(1 + rng.below(7), _ => Kilometers.units(1000 * (1 + rng.below(300))))
+  lengths.push(2.25 - lengths.sum())
+  quality = assess(lone_route(lengths, true, seed).adjusted(), 2.5)  // This allows 37.5 tenths.
+  circuit = quality.loops[0]
+  for section in quality.sections {
+    expect section is some(check)
+      and check.allowance == circuit.allowance
+      and check.misclosure.abs() == circuit.misclosure.abs()
   }
 }

@@ -23,7 +23,7 @@ pub fn report(
     opening,
     heights(survey, adjustment, quality),
     cut_off_groups(survey, adjustment),
-    residuals(survey, adjustment),
+    residuals(survey, adjustment, quality),
     misclosures(survey, adjustment, quality),
     undecided_sections(survey, adjustment.verdicts),
   ].join("\n")
@@ -69,22 +69,25 @@ fn cut_off_groups(survey: Survey, adjustment: Adjustment) -> Text {
   titled_table("Cut-off groups", ["group", "mark"], [:right], rows)
 }
 
-fn residuals(survey: Survey, adjustment: Adjustment) -> Text {
+fn residuals(survey: Survey, adjustment: Adjustment, quality: Quality?) -> Text {
   var rows = List<List<Text>>()
   for index, link in adjustment.network.links {
     residual = Millimeters.units(adjustment.residuals[index].units)
     var row = section_cells(survey, link.section)
     row.append([link.difference.text(), kilometers(link.length), residual.text()])
+    if quality is some(found) { row.append(check_cells(found.sections[index])) }
     if adjustment.heights[link.from] is none { row.push("cut off") }
     rows.push(row)
   }
 
-  titled_table(
-    "Residuals of the used sections",
-    ["section", "from", "to", "observed (m)", "length (km)", "residual (mm)"],
-    [:left, :left, :left, :right, :right, :right],
-    rows,
-  )
+  var header: List<Text> = ["section", "from", "to", "observed (m)", "length (km)", "residual (mm)"]
+  var alignments: List<unicode.Align> = [:left, :left, :left, :right, :right, :right]
+  if quality is not none {
+    header.extend(check_columns)
+    alignments.extend(check_alignments)
+  }
+
+  titled_table("Residuals of the used sections", header, alignments, rows)
 }
 
 fn misclosures(survey: Survey, adjustment: Adjustment, quality: Quality?) -> Text {
@@ -114,7 +117,8 @@ fn misclosures(survey: Survey, adjustment: Adjustment, quality: Quality?) -> Tex
 const check_columns: List<Text> = ["misclosure (0.1 mm)", "allowed (0.1 mm)", "check"]
 const check_alignments: List<unicode.Align> = [:right, :right, :left]
 
-fn check_cells(check: Check) -> List<Text> {
+fn check_cells(outcome: Check?) -> List<Text> {
+  check = outcome else return ["-", "-", "unchecked"]
   ["{check.misclosure}", "{check.allowance}", if check.is_over() { "over" } else { "ok" }]
 }
 

@@ -167,14 +167,17 @@ pub fn Sample.model_heights(self) -> List<F64> {
 // Half of the last reported place, and a nanometer for the floats' own error.
 pub const rounding = 0.000005 + 1e-9
 
+fn Sample.is_held(self, mark: Size) -> Bool {
+  @fixed_heights[mark] is not none or @parts_without_benchmark().any(group => group.last() == mark)
+}
+
 // Returns the normal equations in whole numbers, by multiplying each mark's by the lengths of all
 // its sections. The unknowns are in tenths of a millimeter, and the right side is the last column.
 fn Sample.whole_equations(self) -> List<List<Integer>> {
   size = @fixed_heights.size
-  groups = @parts_without_benchmark()
   List.filled_by(size, mark => {
     var equation = List.filled(size + 1, Integer.from_int(0)), scale = Integer.from_int(1)
-    if @fixed_heights[mark] is not none or groups.any(group => group.last() == mark) {
+    if @is_held(mark) {
       equation[mark] = scale
       equation[size] = Integer.from_int((@fixed_heights[mark] else 0).units)
       return equation
@@ -194,10 +197,12 @@ fn Sample.whole_equations(self) -> List<List<Integer>> {
   })
 }
 
-// Solves them by Bareiss's elimination, in which every division is exact. Only the answers are
-// rounded, to floats.
-pub fn Sample.exact_heights(self) -> List<F64> {
-  var matrix = @whole_equations(), divisor = Integer.from_int(1)
+// Each unknown is its numerator over the divisor.
+pub type Solution { numerators: List<Integer>, divisor: Integer }
+
+// Solves equations by Bareiss's elimination, in which every division is exact.
+fn solution_of(take equations: List<List<Integer>>) -> Solution {
+  var matrix = equations, divisor = Integer.from_int(1)
   size = matrix.size
   for pivot in 0..size {
     for other in 0..size {
@@ -212,5 +217,50 @@ pub fn Sample.exact_heights(self) -> List<F64> {
     divisor = matrix[pivot][pivot]
   }
 
-  matrix.map(row => row[size].divide_to_float(divisor.mul_int(10_000)) else panic("it's finite"))
+  Solution { numerators: matrix.map(row => row[size]), divisor }
+}
+
+fn quotient(numerator: Integer, divisor: Integer) -> F64 {
+  numerator.divide_to_float(divisor) else panic("it's finite")
+}
+
+pub fn Sample.exact_solution(self) -> Solution { solution_of(@whole_equations()) }
+
+// Only the answers are rounded, to floats.
+pub fn Sample.exact_heights(self) -> List<F64> {
+  solution = @exact_solution()
+  solution.numerators.map(numerator => quotient(numerator, solution.divisor.mul_int(10_000)))
+}
+
+// Returns a row's observed difference minus the solution's, in tenths of a millimeter.
+pub fn Solution.misclosure(self, row: Row) -> F64 {
+  adjusted = @numerators[row.to].sub(@numerators[row.from])
+  quotient(@divisor.mul_int(row.difference.units).sub(adjusted), @divisor)
+}
+
+// In kilometers. It's the voltage between two marks when a unit current goes in at one and out at
+// the other, if each chosen row's resistance is its length and the held marks are all at 0.
+pub fn Sample.equivalent_length(self, from: Size, to: Size) -> F64 {
+  var equations = @whole_equations()
+  for mark, edit equation in equations {
+    var current =
+      Integer.from_int(if @is_held(mark) { 0 } else { Int(mark == to) - Int(mark == from) })
+    for row in @chosen_rows() {
+      if row.from == mark or row.to == mark { current = current.mul_int(row.length.units) }
+    }
+
+    equation[@fixed_heights.size] = current
+  }
+
+  voltages = solution_of(equations)
+  quotient(
+    voltages.numerators[to].sub(voltages.numerators[from]),
+    voltages.divisor.mul_int(1_000_000),
+  )
+}
+
+// Whether `shown` is the nearest whole number to `exact`. Either will do at a half, to within what
+// a float can tell.
+pub fn is_nearest(shown: F64, exact: F64) -> Bool {
+  (shown - exact).abs() <= 0.5 + 1e-14 * exact.abs()
 }
