@@ -16,12 +16,20 @@ pub data Check { misclosure: Int, allowance: Allowance }
 
 pub fn Check.is_over(self) -> Bool { @misclosure.abs() > @allowance }
 
+// A section that's over, by its link's position.
+pub data Excess { link: Size, check: Check }
+
 pub data Quality {
   tolerance: Tolerance,
   loops: List<Check>,      // one for each loop
   sections: List<Check?>,  // one for each link, which is none if it's unchecked
+  worst_first: List<Excess>,
   // for each mark, whether it has a height that rests on some one section
   is_unchecked: List<Bool>,
+  redundancy: Int,
+  km_error: F64?,  // in millimeters, or none if the redundancy is 0
+  // For each mark, in millimeters. It's none if the mark is cut off, or its error is unknown.
+  height_errors: List<F64?>,
 }
 
 pub fn assess(adjustment: Adjustment, tolerance: Tolerance) -> Quality {
@@ -44,7 +52,44 @@ pub fn assess(adjustment: Adjustment, tolerance: Tolerance) -> Quality {
     Check { misclosure: circuit.misclosure, allowance: allowance(tolerance, millimeters) }
   })
 
-  Quality { tolerance, loops, sections, is_unchecked }
+  redundancy = redundancy_of(adjustment)
+  km_error = error_of_1_km(adjustment, analysis.fits, redundancy)
+  height_errors = List<F64?>.filled_by(network.mark_count(), mark => {
+    if network.is_benchmark(mark) { return 0 }
+    if adjustment.heights[mark] is none { return none }
+    (try km_error) * analysis.lengths_to_held[mark].rounded.sqrt()
+  })
+
+  Quality {
+    tolerance,
+    loops,
+    sections,
+    worst_first: worst_first(sections),
+    is_unchecked,
+    redundancy,
+    km_error,
+    height_errors,
+  }
+}
+
+// Returns how many more sections there are than the heights need. Cut-off groups don't count.
+fn redundancy_of(adjustment: Adjustment) -> Int {
+  sections = adjustment.network.links.count(link => adjustment.heights[link.from] is not none)
+  heights = adjustment.heights.count(height => height is not none)
+  benchmarks = adjustment.network.fixed_heights.count(height => height is not none)
+  sections - (heights - benchmarks)
+}
+
+fn error_of_1_km(adjustment: Adjustment, fits: [Fit], redundancy: Int) -> F64? {
+  if redundancy == 0 { return none }
+  var total = whole<Wide>(0)
+  for index, link in adjustment.network.links {
+    if adjustment.heights[link.from] is none { continue }
+    millimeters = fits[index].residual.times(whole(1000))
+    total = total.plus(millimeters.times(millimeters).over(from_decimal(link.length)))
+  }
+
+  (total.rounded / F64(redundancy)).sqrt()
 }
 
 // Compares a link that isn't a bridge with the adjustment of all the others. Those act as one more
@@ -62,6 +107,22 @@ fn section_check(link: Link, fit: Fit, tolerance: Tolerance) -> Check {
     misclosure: nearest(tenths.rounded),
     allowance: allowance(tolerance, millimeters.rounded),
   }
+}
+
+// Returns the sections that are over. The sort is stable, so ties stay in the file's order.
+fn worst_first(sections: [Check?]) -> List<Excess> {
+  var listed = List<Excess>()
+  for link, section in sections {
+    if section is some(check) and check.is_over() { listed.push(Excess { link, check }) }
+  }
+
+  listed.sort_with((a, b) => a.check.is_worse_than(b.check))
+  listed
+}
+
+// Compares the misclosures' sizes over their allowances, without rounding.
+fn Check.is_worse_than(self, other: Check) -> Bool {
+  i128(@misclosure.abs()) * other.allowance > i128(other.misclosure.abs()) * @allowance
 }
 
 // Returns the allowance for a route of this length. It's in millimeters so that a float holds a

@@ -76,3 +76,53 @@ test "a lone loop and its sections round an exact half the same way" (seed: u64)
       and check.misclosure.abs() == circuit.misclosure.abs()
   }
 }
+
+fn listed_links(figures: [(Int, Allowance)]) -> List<Size> {
+  sections: List<Check?> =
+    figures.map(((misclosure, allowance)) => some(Check { misclosure, allowance }))
+  worst_first(sections).map(excess => excess.link)
+}
+
+test "the worst is the most times over its allowance, and ties go in file order" {
+  expect listed_links([(900, 800), (-30, 10), (80, 80), (9, 3), (-7, 2), (60, 20)])
+    == [4, 1, 3, 5, 0]
+}
+
+test "ratios that a float can't tell apart are still in order" {
+  expect listed_links([(1_000_000_002, 1_000_000_001), (1_000_000_001, 1_000_000_000)]) == [1, 0]
+}
+
+// Whether two errors, in millimeters, agree to 14 digits or to far less than the 0.01 that's shown.
+fn agrees(found: F64?, exact: F64?) -> Bool {
+  error = exact else return found is none
+  found is some(near) and (near - error).abs() <= 1e-9 + 1e-14 * error
+}
+
+test "the errors are those of the exact solution" (seed: u64, is_extreme: Bool) {
+  sample = if is_extreme { extreme_sample_from(seed) } else { sample_from(seed) }
+  quality = assess(sample.adjusted(), 4)
+  rows = sample.chosen_rows().filter(row => not sample.is_cut_off(row.to))
+  marks = List<Size>.filled_by(sample.fixed_heights.size, mark => mark)
+  free = marks.filter(mark => sample.fixed_heights[mark] is none and not sample.is_cut_off(mark))
+  expect quality.redundancy == rows.size - free.size
+
+  solution = sample.exact_solution()
+  squares = rows.sum(row => (solution.misclosure(row) / 10).powi(2) / F64(row.length))
+  km_error: F64? = if rows.size > free.size {
+    (squares / F64(rows.size - free.size)).sqrt()
+  } else {
+    none
+  }
+
+  expect agrees(quality.km_error, km_error)
+  for mark in free {
+    benchmark = sample.fixed_heights.find_where(height => height is not none)
+      else panic("the mark has a height")
+    length = sample.equivalent_length(benchmark, mark)
+    expect agrees(quality.height_errors[mark], km_error.map(error => error * length.sqrt()))
+  }
+
+  for mark, fixed_height in sample.fixed_heights {
+    if fixed_height is not none { expect quality.height_errors[mark] == 0 }
+  }
+}

@@ -18,7 +18,10 @@ pub fn report(
   quality: Quality?,
 ) -> Text {
   var opening = summary(condition, adjustment.verdicts) + warnings(survey, condition)
-  if quality is some(found) { opening.add(quality_summary(found)) }
+  if quality is some(found) {
+    opening.add(quality_summary(found) + "\n" + sections_over(survey, adjustment.network, found))
+  }
+
   [
     opening,
     heights(survey, adjustment, quality),
@@ -45,19 +48,55 @@ fn warnings(survey: Survey, condition: Condition) -> Text {
   text
 }
 
-fn quality_summary(quality: Quality) -> Text { "Tolerance: {quality.tolerance} mm per root km\n" }
+fn quality_summary(quality: Quality) -> Text {
+  loops_over = quality.loops.count(check => check.is_over())
+  unchecked_sections = quality.sections.count(check => check is none)
+  unchecked_heights = quality.is_unchecked.count(is_unchecked => is_unchecked)
+  km_error = quality.km_error.map(error => "{error.to_fixed(2)} mm") else "unknown"
+  """
+    Tolerance: {quality.tolerance} mm per root km
+    Over tolerance: loops {loops_over}, sections {quality.worst_first.size}
+    Unchecked: sections {unchecked_sections}, heights {unchecked_heights}
+    Error of 1 km: {km_error} (redundancy {quality.redundancy})
+
+    """
+}
+
+fn sections_over(survey: Survey, network: Network, quality: Quality) -> Text {
+  rows = quality.worst_first.map(excess => {
+    section = network.links[excess.link].section
+    section_cells(survey, section) + check_cells(excess.check)[..2] + tag_cells(survey, section)
+  })
+
+  titled_table(
+    "Sections over tolerance",
+    ["section", "from", "to"] + check_columns[..2] + ["epoch", "instrument", "observer"],
+    [:left, :left, :left, :right, :right],
+    rows,
+  )
+}
 
 fn heights(survey: Survey, adjustment: Adjustment, quality: Quality?) -> Text {
   var rows = List<List<Text>>()
   for mark, adjusted in adjustment.heights {
     height = adjusted else continue
     var row: List<Text> = [survey.mark_name(mark), height.text()]
+    if quality is some(found) {
+      row.push(found.height_errors[mark].map(error => error.to_fixed(2)) else "-")
+      if found.is_unchecked[mark] { row.push("unchecked") }
+    }
+
     if adjustment.network.is_benchmark(mark) { row.push("held") }
-    if quality is some(found) and found.is_unchecked[mark] { row.push("unchecked") }
     rows.push(row)
   }
 
-  titled_table("Adjusted heights", ["mark", "height (m)"], [:left, :right], rows)
+  var header: List<Text> = ["mark", "height (m)"], alignments: List<unicode.Align> = [:left, :right]
+  if quality is not none {
+    header.push("error (mm)")
+    alignments.push(:right)
+  }
+
+  titled_table("Adjusted heights", header, alignments, rows)
 }
 
 fn cut_off_groups(survey: Survey, adjustment: Adjustment) -> Text {
@@ -138,9 +177,7 @@ fn undecided_sections(survey: Survey, verdicts: [Verdict]) -> Text {
   var rows = List<List<Text>>()
   for section, verdict in verdicts {
     if verdict is not :undecided { continue }
-    tags = survey.sections.by_id.values[section].tags
-    cells = [tags.epoch.map(epoch => epoch.text()), tags.instrument, tags.observer]
-    rows.push(section_cells(survey, section) + cells.map(cell => cell else "(blank)"))
+    rows.push(section_cells(survey, section) + tag_cells(survey, section))
   }
 
   header: List<Text> = ["section", "from", "to", "epoch", "instrument", "observer"]
@@ -151,6 +188,12 @@ fn undecided_sections(survey: Survey, verdicts: [Verdict]) -> Text {
 fn section_cells(survey: Survey, section: Size) -> List<Text> {
   (from, to) = survey.ends_of(section)
   [survey.section_name(section), survey.mark_name(from), survey.mark_name(to)]
+}
+
+fn tag_cells(survey: Survey, section: Size) -> List<Text> {
+  tags = survey.sections.by_id.values[section].tags
+  cells = [tags.epoch.map(epoch => epoch.text()), tags.instrument, tags.observer]
+  cells.map(cell => cell else "(blank)")
 }
 
 // Shows whole meters, and more places only if the length has them.
