@@ -5,6 +5,7 @@ import server/scenarios { CommandResult, read_file, run_command, write_file }
 import ./drawn_conditions { Drawn, DrawnTags, draw_condition, draw_tags }
 import ./samples { Row, Sample, extreme_sample_from, rounding, sample_from }
 import ./survey { Kilometers, Meters }
+import ./tolerance_cases as cases
 
 const marks = "mark\nBM\nA\nB\nC\nD\n"
 const benchmarks = "mark,height_m\nBM,100\n"
@@ -537,5 +538,87 @@ test "a loop is over once the allowance shown is less than its misclosure" with 
 
   with_tool(() => {
     expect run_command("{arguments} --tolerance {tolerance}").stdout.contains(printed)
+  })
+}
+
+test "the worked cases for a tolerance give their reports" with scenarios {
+  worked = each(
+    cases.two_benchmarks, cases.missed_benchmark, cases.blunder, cases.spurs, cases.no_redundancy,
+    cases.limits,
+  )
+  with_tool(() => {
+    write_file("m.csv", worked.marks)
+    write_file("b.csv", worked.benchmarks)
+    write_file("s.csv", "{sections.lines()[0]}\n{worked.sections}")
+    write_file("c.txt", worked.condition)
+    expect run_command("{arguments} --tolerance {worked.tolerance}")
+      == CommandResult { stdout: worked.report }
+  })
+}
+
+test "a tolerance only adds to the report" (seed: u64, tolerance: Tolerance) with scenarios {
+  var rng = random.new(seed)
+  job = draw_job(edit rng)
+  with_tool(() => {
+    job.write_files(edit rng)
+    plain = run_command(arguments).stdout
+    checked = run_command("{arguments} --tolerance {tolerance}")
+    expect checked.exit_code == 0 and checked.stdout.starts_with(plain.cut_text("\n\n").0)
+
+    // The words from `start` up to `end` are new.
+    for (title, start, end) in [
+      ("Adjusted", 2, 3),
+      ("Cut-off", 0, 0),
+      ("Residuals", 6, 9),
+      ("Loop", 2, 4),
+      ("Undecided", 0, 0),
+    ] {
+      rows = printed_rows(checked.stdout, title)
+        .map(row => row[..start] + row[end..].filter(word => word != "unchecked"))
+      expect rows == printed_rows(plain, title)
+    }
+  })
+}
+
+fn whole_number(text: Str) -> Int { text.to_int() else panic("{text} isn't a whole number") }
+
+// Returns the check that a printed misclosure and allowance call for.
+fn check_for(figures: [Text]) -> Text {
+  if figures == ["-", "-"] { return "unchecked" }
+  if whole_number(figures[0]).abs() > whole_number(figures[1]) { "over" } else { "ok" }
+}
+
+test "the checks, the list and the counts follow from the figures that are shown" (
+  seed: u64,
+  tolerance: Tolerance,
+) with scenarios {
+  var rng = random.new(seed), job = draw_job(edit rng)
+
+  // Small differences put the misclosures on both sides of their allowances.
+  for edit row in job.sample.rows {
+    row.difference = Meters.units(rng.below(tolerance.units / 4 + 2))
+  }
+
+  with_tool(() => {
+    job.write_files(edit rng)
+    printed = run_command("{arguments} --tolerance {tolerance}").stdout
+    (used, loops) = (printed_rows(printed, "Residuals"), printed_rows(printed, "Loop"))
+    expect used.all(row => row[8] == check_for(row[6..8]))
+    expect loops.all(row => row[3] == check_for(row[1..3]))
+
+    over = used.filter(row => row[8] == "over").map(row => row[..3] + row[6..8])
+    expect printed_rows(printed, "Sections over").map(row => copy row[..5])
+      == over.sorted_by(row => -number(row[3]).abs() / number(row[4]))
+
+    heights = printed_rows(printed, "Adjusted")
+    for row in heights {
+      mark = job.names.find(row[0]) else panic("{row[0]} isn't a mark")
+      expect row.has("unchecked") == job.sample.is_unchecked_mark(mark)
+    }
+
+    loops_over = loops.count(row => row.has("over"))
+    unchecked = [used, heights].map(rows => rows.count(row => row.has("unchecked")))
+    expect printed.contains("\nOver tolerance: loops {loops_over}, sections {over.size}\n")
+    expect printed.contains("\nUnchecked: sections {unchecked[0]}, heights {unchecked[1]}\n")
   })
 }
