@@ -1,4 +1,6 @@
 // Judges an adjustment against a tolerance. It only reads the adjustment, so it changes no result.
+part proofs/quality
+
 import ./adjustment { Adjustment }
 import ./bridges { Bridges }
 import ./least_squares { Fit, analyze }
@@ -14,7 +16,11 @@ pub type Allowance = Int where it >= 1
 // Both figures are as the report shows them, in whole tenths of a millimeter.
 pub data Check { misclosure: Int, allowance: Allowance }
 
-pub fn Check.is_over(self) -> Bool { @misclosure.abs() > @allowance }
+pub fn Check.is_over(self) -> Bool {
+  claim result == not (-@allowance <= @misclosure <= @allowance)
+
+  @misclosure.abs() > @allowance
+}
 
 // A section that's over, by its link's position.
 pub data Excess { link: Size, check: Check }
@@ -33,6 +39,16 @@ pub data Quality {
 }
 
 pub fn assess(adjustment: Adjustment, tolerance: Tolerance) -> Quality {
+  // A loop is judged by the misclosure that the adjustment gave it.
+  claim result.loops.size == adjustment.loops.size
+  claim every index, circuit in adjustment.loops {
+    result.loops[index].misclosure == circuit.misclosure
+  }
+
+  claim result.sections.size == adjustment.network.links.size
+  claim lists_those_over(result.worst_first, result.sections)
+  claim is_worst_first(result.worst_first)
+
   network = adjustment.network
   parts = Parts.of(network)
   held = parts.held_heights(network)
@@ -111,17 +127,23 @@ fn section_check(link: Link, fit: Fit, tolerance: Tolerance) -> Check {
 
 // Returns the sections that are over. The sort is stable, so ties stay in the file's order.
 fn worst_first(sections: [Check?]) -> List<Excess> {
+  claim lists_those_over(result, sections)
+  claim is_worst_first(result)
+
   var listed = List<Excess>()
   for link, section in sections {
     if section is some(check) and check.is_over() { listed.push(Excess { link, check }) }
   }
 
+  proof ratios_are_ordered(listed)
   listed.sort_with((a, b) => a.check.is_worse_than(b.check))
   listed
 }
 
 // Compares the misclosures' sizes over their allowances, without rounding.
 fn Check.is_worse_than(self, other: Check) -> Bool {
+  claim result == has_larger_ratio(self, other)
+
   i128(@misclosure.abs()) * other.allowance > i128(other.misclosure.abs()) * @allowance
 }
 
