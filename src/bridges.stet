@@ -1,5 +1,7 @@
 // Finds what nothing checks. A bridge is a link that's the only way from some mark to any held one.
-import ./network { Network }
+part proofs/bridges
+
+import ./network { Hops, Network }
 import ./survey { Height }
 
 pub data Bridges {
@@ -20,22 +22,43 @@ type Lead { link: Size, mark: Size }
 
 // Every connected part needs at least one held mark.
 pub fn Bridges.of(network: Network, held: [Height?]) -> Bridges {
+  proved require held.size == network.mark_count()
+  claim result.is_bridge.size == network.links.size and result.is_beyond.size == held.size
+  claim every link, is_bridge in result.is_bridge { is_bridge == network.needs_link(held, link) }
+  claim every mark, is_beyond in result.is_beyond {
+    is_beyond == network.rests_on_one_link(held, mark)
+  }
+
   tree = Tree.of(network, held)
   lowest = tree.lowest_ranks(network)
   var is_bridge = List.filled(network.links.size, false)
   var is_beyond = List.filled(network.mark_count(), false)
-  for mark in tree.order {
+  for at, mark in tree.order {
+    invariant tree.has_marked(network, lowest, is_bridge, is_beyond, at)
+
     link = tree.ways_in[mark] else panic("the mark was found by a link")
     is_bridge[link] = lowest[mark] >= tree.ranks[mark]
     is_beyond[mark] = is_bridge[link] or is_beyond[network.links[link].other_end(mark)]
   }
 
+  proof marks_are_right(tree, network, held, lowest, is_bridge, is_beyond)
   Bridges { is_bridge, is_beyond }
 }
 
 fn Tree.of(network: Network, held: [Height?]) -> Tree {
+  proved require held.size == network.mark_count()
+  claim result.is_complete(network, held)
+
   var leads = List<Lead>()
   for mark, height in held {
+    invariant every lead in leads {
+      lead.is_on(network) and held[lead.start(network)] is not none
+    }
+
+    invariant every done in 0..mark {
+      if held[done] is not none { has_leads_from(leads, network, done) }
+    }
+
     if height is not none { add_leads(edit leads, network, mark) }
   }
 
@@ -46,6 +69,9 @@ fn Tree.of(network: Network, held: [Height?]) -> Tree {
   }
 
   while leads.pop() is some(lead) {
+    invariant tree.is_tree(network, held) and tree.is_depth_first(network)
+    invariant tree.stacks_by_rank(network, held, leads) and tree.has_all_leads(network, held, leads)
+
     if held[lead.mark] is not none or tree.ways_in[lead.mark] is not none { continue }
     tree.order.push(lead.mark)
     tree.ranks[lead.mark] = tree.order.size
@@ -53,10 +79,22 @@ fn Tree.of(network: Network, held: [Height?]) -> Tree {
     add_leads(edit leads, network, lead.mark)
   }
 
+  for mark, height in held {
+    if height is none and tree.ways_in[mark] is none { panic("every part has a held mark") }
+  }
+
   tree
 }
 
 fn add_leads(edit leads: List<Lead>, network: Network, mark: Size) {
+  proved require mark < network.mark_count()
+  claim leads.size >= old leads.size and leads[..old leads.size] == old leads
+  claim every at in old leads.size..leads.size {
+    leads[at].is_on(network) and leads[at].start(network) == mark
+  }
+
+  claim has_leads_from(leads, network, mark)
+
   for link in network.links_at[mark] {
     leads.push(Lead { link, mark: network.links[link].other_end(mark) })
   }
@@ -65,9 +103,32 @@ fn add_leads(edit leads: List<Lead>, network: Network, mark: Size) {
 // For each mark, returns the lowest rank that its branch has or touches, apart from by its way in.
 // If that's the mark's own, its way in is the branch's only way out.
 fn Tree.lowest_ranks(self, network: Network) -> List<Size> {
+  proved require @has_ranks(network)
+  claim @has_lowest(network, result)
+
   var lowest = @ranks
-  for mark in reverse @order {
-    for link in network.links_at[mark] {
+  for at, mark in reverse @order {
+    invariant lowest.size == @ranks.size
+    invariant every other in 0..lowest.size {
+      if @ranks[other] > at {
+        @is_lowest(network, lowest, other)
+      } else {
+        lowest[other] == @ranks[other]
+      }
+    }
+
+    spec before = lowest
+    for position, link in network.links_at[mark] {
+      invariant lowest.size == @ranks.size and lowest[mark] <= @ranks[mark]
+      invariant every other in 0..lowest.size { other == mark or lowest[other] == before[other] }
+      invariant every done in network.links_at[mark][..position] {
+        @ways_in[mark] == done or lowest[mark] <= @rank_by(network, before, mark, done)
+      }
+
+      invariant lowest[mark] == @ranks[mark] or any index in 0..network.links.size {
+        @leaves_by(network, mark, index) and lowest[mark] == @rank_by(network, before, mark, index)
+      }
+
       if @ways_in[mark] == link { continue }
       neighbor = network.links[link].other_end(mark)
       rank = if @ways_in[neighbor] == link { lowest[neighbor] } else { @ranks[neighbor] }

@@ -147,6 +147,40 @@ pub spec fn Network.reaches_benchmark(self, mark: Int) -> Bool {
   }
 }
 
+// Whether some path leads from the mark to one that has a height in `held`, without taking the link
+// at the position `left_out`.
+pub spec fn Network.reaches_without(self, held: [Height?], mark: Int, left_out: Int) -> Bool {
+  any hops: Hops { @reaches_within(held, mark, left_out, hops.count) }
+}
+
+pub spec fn Network.reaches_within(
+  self,
+  held: [Height?],
+  mark: Int,
+  left_out: Int,
+  hops: Int,
+) -> Bool {
+  decreases hops
+
+  if 0 <= mark < held.size and held[mark] is not none { return true }
+  if hops <= 0 { return false }
+  any index, link in @links {
+    index != left_out
+      and ((link.to == mark and @reaches_within(held, link.from, left_out, hops - 1))
+        or (link.from == mark and @reaches_within(held, link.to, left_out, hops - 1)))
+  }
+}
+
+// Whether leaving out some one link would leave the mark with no path to a held one.
+pub spec fn Network.rests_on_one_link(self, held: [Height?], mark: Int) -> Bool {
+  any left_out in 0..@links.size { not @reaches_without(held, mark, left_out) }
+}
+
+// Whether leaving out this link would leave some mark with no path to a held one.
+pub spec fn Network.needs_link(self, held: [Height?], left_out: Int) -> Bool {
+  any mark in 0..held.size { not @reaches_without(held, mark, left_out) }
+}
+
 proof fn path_is_found(network: Network, start: Int, end: Int, hops: Hops) {
   require network.connects_within(start, end, hops.count)
   claim network.connects(start, end)
