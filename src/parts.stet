@@ -118,14 +118,27 @@ fn Search.visit_part(edit self, network: Network, root: Size) {
 
 // Returns the heights to hold: each benchmark's, and 0 for the root of a part that has none.
 pub fn Parts.held_heights(self, network: Network) -> List<Height?> {
+  claim every mark, fixed in network.fixed_heights { fixed is none or result[mark] == fixed }
+  claim @holds_roots(network, result)
+
   var held = network.fixed_heights
-  for root in @roots {
+  for at, root in @roots {
     invariant every mark, fixed in network.fixed_heights { fixed is none or held[mark] == fixed }
+    invariant every mark, height in held {
+      (height is not none) == (network.is_benchmark(mark) or @roots[..at].has(mark))
+    }
 
     if held[root] is none { held[root] = 0 }
   }
 
   held
+}
+
+// Whether the marks that have a height in `held` are just the benchmarks and the roots.
+pub spec fn Parts.holds_roots(self, network: Network, held: [Height?]) -> Bool {
+  held.size == network.fixed_heights.size and every mark, height in held {
+    (height is not none) == (network.is_benchmark(mark) or @roots.has(mark))
+  }
 }
 
 // Returns the marks of each part that has no benchmark, by the part's root.

@@ -4,9 +4,10 @@ part proofs/quality
 import ./adjustment { Adjustment }
 import ./bridges { Bridges }
 import ./least_squares { Fit, analyze }
-import ./network { Link }
-import ./parts { Parts }
+import ./network { Hops, Link, Network }
+import ./parts { Parts, roots_tell_paths }
 import ./real { Real, Wide, from_decimal, whole }
+import ./survey { Height }
 
 // In millimeters per root kilometer.
 pub type Tolerance = Decimal(2) where 0 < it <= 1000
@@ -30,7 +31,7 @@ pub data Quality {
   loops: List<Check>,      // one for each loop
   sections: List<Check?>,  // one for each link, which is none if it's unchecked
   worst_first: List<Excess>,
-  // for each mark, whether it has a height that rests on some one section
+  // For each mark, whether it has a height that rests on some one section.
   is_unchecked: List<Bool>,
   redundancy: Int,
   km_error: F64?,  // in millimeters, or none if the redundancy is 0
@@ -39,13 +40,28 @@ pub data Quality {
 }
 
 pub fn assess(adjustment: Adjustment, tolerance: Tolerance) -> Quality {
+  // A height is unchecked exactly when leaving out some one section would cut its mark off.
+  spec used = adjustment.network
+  claim result.is_unchecked.size == used.mark_count()
+  claim every mark, is_unchecked in result.is_unchecked {
+    is_unchecked
+      == (used.reaches_benchmark(mark) and used.rests_on_one_link(used.fixed_heights, mark))
+  }
+
+  // A section is unchecked exactly when leaving it out would cut a mark off from the benchmarks, or
+  // from the mark that's held in its cut-off group.
+  claim result.sections.size == used.links.size
+  claim every link, section in result.sections {
+    (section is none) == used.needs_link(Parts.of(used).held_heights(used), link)
+  }
+
   // A loop is judged by the misclosure that the adjustment gave it.
   claim result.loops.size == adjustment.loops.size
   claim every index, circuit in adjustment.loops {
     result.loops[index].misclosure == circuit.misclosure
   }
 
-  claim result.sections.size == adjustment.network.links.size
+  // Each section that's over is listed once, and no other is.
   claim lists_those_over(result.worst_first, result.sections)
   claim is_worst_first(result.worst_first)
 
@@ -53,6 +69,8 @@ pub fn assess(adjustment: Adjustment, tolerance: Tolerance) -> Quality {
   parts = Parts.of(network)
   held = parts.held_heights(network)
   bridges = Bridges.of(network, held)
+  proof roots_tell_paths(parts, network)
+  proof heights_rest_on_benchmarks(network, parts, held)
   is_unchecked = List.filled_by(network.mark_count(), mark => {
     network.is_benchmark(parts.roots[mark]) and bridges.is_beyond[mark]
   })

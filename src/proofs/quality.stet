@@ -1,4 +1,4 @@
-// What the claims about a tolerance mean, and why the sections can be sorted by their ratios.
+// What the claims about a tolerance mean, and the lemmas that they need.
 part of quality
 
 spec fn Check.size(self) -> Int { max(@misclosure, -@misclosure) }
@@ -49,4 +49,53 @@ proof fn ratios_are_ordered(listed: [Excess]) {
 proof fn ratio_is_between(a: Int, x: Int, b: Int, y: Int, c: Int, z: Int) {
   require x > 0, y > 0, z > 0
   claim if a * z > c * x { a * y > b * x or b * z > c * y }
+}
+
+// Holding a mark in each cut-off group makes no difference to the marks that have heights.
+proof fn heights_rest_on_benchmarks(network: Network, parts: Parts, held: [Height?]) {
+  require parts.divides(network), parts.holds_roots(network, held)
+  claim every mark, root in parts.roots {
+    if network.is_benchmark(root) {
+      network.rests_on_one_link(held, mark)
+        == network.rests_on_one_link(network.fixed_heights, mark)
+    }
+  }
+
+  prove every mark, root in parts.roots {
+    every left_out in 0..network.links.size {
+      every hops: Hops {
+        if network.is_benchmark(root) {
+          network.reaches_within(held, mark, left_out, hops.count)
+            == network.reaches_within(network.fixed_heights, mark, left_out, hops.count)
+        }
+      }
+    }
+  } by {
+    path_ends_at_benchmark(network, parts, held, mark, left_out, hops.count)
+  }
+}
+
+proof fn path_ends_at_benchmark(
+  network: Network,
+  parts: Parts,
+  held: [Height?],
+  mark: Size,
+  left_out: Int,
+  hops: Int,
+) {
+  require parts.divides(network), parts.holds_roots(network, held)
+  require mark < held.size, network.is_benchmark(parts.roots[mark])
+  claim network.reaches_within(held, mark, left_out, hops)
+    == network.reaches_within(network.fixed_heights, mark, left_out, hops)
+  decreases hops
+
+  if hops <= 0 { return }
+  prove every link in network.links {
+    if link.touches(mark) {
+      network.reaches_within(held, link.other_end(mark), left_out, hops - 1)
+        == network.reaches_within(network.fixed_heights, link.other_end(mark), left_out, hops - 1)
+    }
+  } by {
+    path_ends_at_benchmark(network, parts, held, link.other_end(mark), left_out, hops - 1)
+  }
 }
