@@ -122,12 +122,7 @@ pub fn Parts.held_heights(self, network: Network) -> List<Height?> {
   claim @holds_roots(network, result)
 
   var held = network.fixed_heights
-  for at, root in @roots {
-    invariant every mark, fixed in network.fixed_heights { fixed is none or held[mark] == fixed }
-    invariant every mark, height in held {
-      (height is not none) == (network.is_benchmark(mark) or @roots[..at].has(mark))
-    }
-
+  for root in @roots {
     if held[root] is none { held[root] = 0 }
   }
 

@@ -207,8 +207,6 @@ proof fn climb_stays_in_branch(
   parent = tree.parent(network, mark)
   prove tree.stays_past(network, near, network.links[link].other_end(near), mark)
   if tree.ranks[parent] > tree.ranks[near] {
-    way_in = tree.ways_in[mark] else 0
-    prove tree.leaves_by(network, parent, way_in)
     climb_stays_in_branch(tree, network, held, lowest, top, bridge, link, near, parent)
   }
 }
@@ -308,8 +306,6 @@ proof fn way_in_leads_back(
     if link == left_out { return }
     way_in_leads_back(tree, network, held, tree.parent(network, mark), left_out)
     link_extends_path(network, held, mark, left_out, link)
-  } else {
-    path_is_found(network, held, mark, left_out, Hops { count: 0 })
   }
 }
 
@@ -391,8 +387,6 @@ proof fn other_links_can_go(
       )
       link_extends_path(network, held, mark, left_out, link)
     }
-  } else {
-    path_is_found(network, held, mark, left_out, Hops { count: 0 })
   }
 }
 
@@ -436,7 +430,6 @@ proof fn some_bridge_is_needed(
 
   link = tree.ways_in[top] else 0
   if is_bridge[link] {
-    prove tree.is_in_branch(network, top, top)
     branch_is_cut_off(tree, network, held, lowest, top, link, mark)
   } else {
     some_bridge_is_needed(

@@ -25,30 +25,6 @@ spec fn is_worst_first(listed: [Excess]) -> Bool {
 
 proof fn ratios_are_ordered(listed: [Excess]) {
   claim is_strict_weak_order(listed, (a, b) => has_larger_ratio(a.check, b.check))
-
-  prove every a in listed {
-    every b in listed {
-      every c in listed {
-        if has_larger_ratio(a.check, c.check) {
-          has_larger_ratio(a.check, b.check) or has_larger_ratio(b.check, c.check)
-        }
-      }
-    }
-  } by {
-    ratio_is_between(
-      a.check.size(),
-      a.check.allowance,
-      b.check.size(),
-      b.check.allowance,
-      c.check.size(),
-      c.check.allowance,
-    )
-  }
-}
-
-proof fn ratio_is_between(a: Int, x: Int, b: Int, y: Int, c: Int, z: Int) {
-  require x > 0, y > 0, z > 0
-  claim if a * z > c * x { a * y > b * x or b * z > c * y }
 }
 
 // Holding a mark in each cut-off group makes no difference to the marks that have heights.
