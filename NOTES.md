@@ -39,10 +39,10 @@ None.
 - The loops are one independent set, of which every other loop is a combination. They tend to be small, but needn't be the smallest, and may change if the files' rows are reordered.
 - A line between two benchmarks isn't a loop, and isn't listed as one. Its disagreement shows in its residuals, and with a tolerance, in its sections' misclosures.
 - A loop is adjusted however badly it closes. If it misses by a million kilometers or more, its heights can be wrong with no warning: by 0.16 mm at 10 million km, and 11 mm at 100 million km.
-- A tolerance K is above 0 and at most 1000 mm per root km, with at most two decimal places. An allowance is K × √length, in whole tenths of a millimeter, and at least 1.
+- A tolerance K is above 0 and at most 1000 mm per root km, with at most two decimal places. It's read as the files' numbers are, so `2.500` is 2.50. An allowance is K × √length, in whole tenths of a millimeter, and at least 1.
 - A section's misclosure is its observed difference minus the one that an adjustment without it would give. Its allowance is for its own length plus the equivalent length between its marks without it, with all benchmarks as one point.
 - A section is `unchecked` if leaving it out would make one more cut-off group. Loops and sections in cut-off groups are checked, but don't count toward the error of 1 km.
 - The sections that are over are listed worst first, by the size of the misclosure shown divided by the allowance shown, with ties in file order. They're still used, and the exit code is still 0.
 - The errors of 1 km and of the heights come from the residuals before any rounding, and are unknown if the redundancy is 0. A benchmark's is always 0.
-- Each figure that a tolerance adds is rounded to the nearest, either way at an exact half. They have to be right for lengths from 1 m to 100 km, and 200,000 sections in lines between junctions have to take only seconds.
+- Each figure that a tolerance adds is rounded to the nearest, either way at an exact half, though a lone loop and its sections all go the same way. They have to be right for lengths from 1 m to 100 km, and 200,000 sections in lines between junctions have to take only seconds.
 - Dense meshes, and marks with tens of thousands of sections, needn't be fast, since leveling runs in lines between junctions. Their time grows much faster than their size.

@@ -37,6 +37,24 @@ It can use `=`, `!=`, `<`, `<=`, `>`, `>=` and `in`, and on text `contains`, `st
 
 A network of a million marks, in lines between 10,000 junctions, takes about 7 seconds and 1.1 GB. Dense meshes are slower: a full grid of 100,000 marks takes 16 seconds, and 5,000 marks joined at random by 15,000 sections take a minute. So can a single mark with 100,000 sections that are in loops.
 
+## Checking against a tolerance
+Add `--tolerance K` to ask whether the heights can be trusted. K is in mm per root km, above 0 and at most 1000, with at most two decimal places. It only adds to the report. A section that's over is still used, and the exit code is still 0.
+
+    Tolerance: 4.00 mm per root km
+    Over tolerance: loops 1, sections 5
+    Unchecked: sections 2, heights 3
+    Error of 1 km: 10.49 mm (redundancy 3)
+
+- Each loop and used section, even in a cut-off group, gets a misclosure and an allowance of K × √length. Both are in whole tenths of a millimeter, and an allowance is at least 1. The check is `over` if the misclosure's size exceeds the allowance, as shown, and otherwise `ok`.
+- A section's misclosure is its observed difference minus the one that an adjustment without it would give. Its allowance is for its own length plus the **equivalent length** between its marks without it. That combines the used sections' lengths as electrical resistances combine, with all benchmarks as one point. So each section of a lone loop, or of a lone line between benchmarks, gets the figures of that whole route, apart from sign.
+- `Sections over tolerance` lists them with their tags, the most times over its allowance first, and ties in file order. **A blunder can put its neighbors over too, so the worst is the place to start.** The sections of one line between junctions share their figures, so the blunder could be in any of them.
+- A section is `unchecked` if leaving it out would make one more cut-off group, and a height is if leaving out some one section would cut its mark off. A blunder in such a section wouldn't show, however small the height's error looks.
+- The **redundancy** is the number of used sections whose marks have heights, minus the number of heights that aren't held. The **error of 1 km** is √(Σ(residual² / length) / redundancy) over those sections, before any rounding. A height's error is that × √(equivalent length from its mark to the benchmarks). With redundancy 0 they're `unknown` and `-`, though a benchmark's error is always `0.00`.
+
+These figures are worked out to about 30 digits, and rounded to the nearest from the first 15. That's enough for lengths from 1 m to 100 km. Far outside that range, a very short section's misclosure can be off: by 0.3 mm in a loop of a million sections, with lengths from 1 mm to 100,000 km and differences of 100,000 m.
+
+With a tolerance, 200,000 sections in lines between 10,000 junctions take about 2 seconds, and a million take 9 seconds and 1.4 GB. A dense mesh takes up to four times as long as without one.
+
 ## What's proved, and what's tested
 These are **proved** of storing a row, once its cells have been read:
 - A section is stored under its name, with its difference, length and tags, from the mark that `from` names to the one that `to` names. A benchmark's height goes to the mark that it names. No other mark or section changes.
@@ -55,6 +73,12 @@ These are **proved** of the results, for every stored survey on which the adjust
 This is **proved** of the warnings:
 - Of the comparisons with quoted text that the program finds in the condition, it picks for a warning exactly those that it evaluates to true for no section. Finding them and printing the warnings are only tested.
 
+These are **proved** of a tolerance, for every adjustment on which the checking finishes:
+- A height is unchecked exactly when leaving out some one used section would cut its mark off.
+- A section is unchecked exactly when leaving it out would cut a mark off from the benchmarks, or would split a cut-off group.
+- A loop or section is over exactly when the size of its misclosure exceeds its allowance, in whole tenths. A loop is judged by the misclosure above. Working out the allowances and the sections' misclosures, and printing them, are only tested.
+- Each section that's over is listed once, with its own figures, and no other is. None comes after one that's fewer times over its allowance. The order of ties is only tested.
+
 This is **checked on every run**, and it's proved that no result skips the check:
 - The residuals meet the conditions for least squares. At each mark that isn't a benchmark, even a cut-off one, the weighted mean of the signed residuals is within 0.0101 mm of zero. If it isn't, the program stops with exit code 101 and prints no report. The check itself is only tested. It looks at one mark at a time, so it can miss an error that builds up slowly along a line, or that moves marks together which much shorter sections join.
 
@@ -62,5 +86,7 @@ These are **only tested**:
 - What a condition means. Drawn conditions, with every operator and with tags that may be blank, are compared with a plain account of true, false and undecided.
 - Which comparisons are checked for a warning, and the warnings' words and order. They're compared with a plain account too, on drawn conditions and sections.
 - That each height is the least-squares solution, rounded to 0.01 mm. Surveys of up to 12 marks are compared with an exact solver, over the whole range of lengths, heights and differences. There's also a line of 10,000 sections, and a network of 100,000 marks. The solver uses floats, so a loop that fails to close by a million kilometers or more can leave the last digits wrong.
+- The figures that a tolerance adds. For surveys of up to 12 marks, over the whole range of lengths, an exact solver adjusts again without each section, and gives the equivalent lengths and the errors. There's also a line and a network of 200,000 sections each.
+- That a tolerance changes nothing else in the report. The adjustment is never given it, and drawn files are run with it and without.
 - Reading the files, which includes finding every row in them and refusing a quote that takes in a row, and printing the report. Drawn files go through the whole command, and each printed table is compared with plain models. Files that read the same, but have other spaces, invisible characters or accents typed another way, have to give the same report.
 - That the program finishes without a crash.

@@ -5,6 +5,8 @@
 // its neighbors. Then we put them back in reverse, and take those means. This is Gaussian
 // elimination on the normal equations, except that a weight is never subtracted, so it stays
 // accurate when a very short section meets a very long one.
+//
+// The same removals give the equivalent lengths, which say how well a result is checked.
 import ./network { Link }
 import ./real { Real, Wide, from_decimal, whole }
 import ./survey { FineMeters, Height, Meters, fine }
