@@ -53,7 +53,7 @@ Add `--tolerance K` to ask whether the heights can be trusted. K is in mm per ro
 
 These figures are worked out to about 30 digits, and rounded to the nearest from the first 15. That's enough for lengths from 1 m to 100 km. Far outside that range, a very short section's misclosure can be off: by 0.3 mm in a loop of a million sections, with lengths from 1 mm to 100,000 km and differences of 100,000 m.
 
-With a tolerance, 200,000 sections in lines between 10,000 junctions take about 2 seconds, and a million take 9 seconds and 1.4 GB. A dense mesh takes up to four times as long as without one.
+With a tolerance, 200,000 sections in lines between 10,000 junctions take about 2 seconds, and a million take 9 seconds and 1.4 GB. A full grid takes about four times as long as without one.
 
 ## What's proved, and what's tested
 These are **proved** of storing a row, once its cells have been read:
