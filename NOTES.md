@@ -1,7 +1,7 @@
 # Notes
 
 ## Open questions about the spec
-None.
+- Can a name be reused, so that it's one mark's present name and another's former name? For now that's refused. Former names apply in every epoch, so a row with that name could mean either mark, and a wrong guess would move heights with no warning.
 
 ## Rules that must always hold
 1. Every mark has a height or is in exactly one cut-off group, and never both.
@@ -16,6 +16,9 @@ None.
 10. With a tolerance, a height is marked `unchecked` exactly when leaving out some one used section would cut its mark off.
 11. A loop or section is over exactly when the size of its misclosure exceeds its allowance, as shown, and each such section is listed once.
 12. A tolerance never changes which sections are used, or any height, residual, loop or cut-off group.
+13. A name, present or former, stands for at most one mark. The report is the same whichever of its mark's names a row uses.
+14. A former name never adds a mark to the report, which shows only present names.
+15. A survey with no former names gets the same report, with or without the column for them.
 
 ## Other rules
 - A condition is refused if it names something that isn't a tag, or compares different kinds, as `epoch = '2019'` does. So a typo can't leave every section undecided.
@@ -30,6 +33,10 @@ None.
 - Text that reads the same is the same, in all four files. Any kind of space counts as a plain one, invisible characters are dropped, and an accent can be typed with its letter or after it. Joiners and variation selectors are kept after a character that isn't ASCII, since some scripts spell with them.
 - Quoted text in a condition is refused if it has a control character. With `=`, `!=`, `in` or `like`, it's also refused if it starts or ends with a space, as `'DL-2 '` does.
 - A mark, a benchmark or a section's name can't be listed twice. Two marks can have any number of sections, but a section can't start and end at one mark.
+- The marks file may have one `former_names` column, with names between semicolons. Spaces and tabs around each are dropped, and empty ones are skipped. Otherwise each is read as any name is, so a line break in the cell is refused.
+- A name that's given twice for one mark counts once, even if it's that mark's present name.
+- A name that's given to two marks is a mistake in the marks file, even if no row uses it, and even if it's the present name of one of them. The message has the name, and the line of the later mark.
+- A benchmark's `mark` or a section's `from` or `to` can be a former name, in any epoch. The row is treated as though it gave the present name, in a message too. So a benchmark can't be listed under two of its names, and a section can't join them. A section's name or a tag is never a former name.
 - Every row has to be valid, even one that the condition would exclude. The first mistake stops the run, and no report is printed.
 - A file needn't end with a line break. So one that's cut short inside its last cell is read as it stands, and `DL-2` could be read as `DL`.
 - A difference that's finer than 0.1 mm is refused, and never rounded, so that a misclosure is the sum of the differences in the file.
