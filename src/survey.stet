@@ -30,6 +30,8 @@ pub type Refusal =
   | repeated_mark(Text)
   | repeated_benchmark(Text)
   | repeated_section(Text)
+  | shared_former_name(Text)
+  | reused_name(Text)
   | unknown_mark(Text)
   | same_ends(Text)
 
@@ -39,6 +41,8 @@ Refusal is Shown {
       :repeated_mark(name) => "the mark {name} is listed twice"
       :repeated_benchmark(name) => "the benchmark {name} is listed twice"
       :repeated_section(name) => "the section {name} is listed twice"
+      :shared_former_name(name) => "the former name {name} is given to two marks"
+      :reused_name(name) => "{name} is one mark's present name and another's former name"
       :unknown_mark(name) => "there's no mark called {name}"
       :same_ends(name) => "the section starts and ends at {name}"
     }
@@ -49,12 +53,18 @@ Refusal is Shown {
 pub type Survey {
   pub readonly marks: NamedIdMap<Text, Mark> = NamedIdMap.new(),
   pub readonly sections: NamedIdMap<Text, Section> = NamedIdMap.new(),
+  former_names: Map<Text, Id<Mark>> = Map(),
   starts: Groups<Mark, Section> = Groups.new(),
   ends: Groups<Mark, Section> = Groups.new(),
 }
   // No section refers to a mark that doesn't exist.
   claim @starts.joins(@marks.by_id, @sections.by_id)
   claim @ends.joins(@marks.by_id, @sections.by_id)
+
+  // A former name stands for a mark that exists, and isn't any mark's present name.
+  claim every name: Text {
+    if @former_names.get(name) is some(id) { @marks.has(id) and @marks.find(name) is none }
+  }
 
   // Every section has both of its ends, and they're different marks.
   claim every id: Id<Section> {
@@ -70,24 +80,54 @@ pub fn Survey.add_mark(edit self, name: Str) {
   claim if succeeds {
     @marks.by_id.values == old @marks.by_id.values + [Mark {}]
       and @mark_called(name) == old @marks.by_id.size()
+      and @mark_now_called(name) == old @marks.by_id.size()
   }
 
   claim every other: Text {
-    other == name or @mark_called(other) == (old self).mark_called(other)
+    other == name
+      or (@mark_called(other) == (old self).mark_called(other)
+        and @mark_now_called(other) == (old self).mark_now_called(other))
   }
 
   claim identical(@sections, old @sections) and @keeps_ends(old self)
 
+  if @former_names.has(name) { fail Refusal.reused_name(name) }
   _ = @marks.add(name, Mark {}) else fail Refusal.repeated_mark(name)
+}
+
+// Lets `former` stand for the mark called `name`. It may do so already.
+pub fn Survey.add_former_name(edit self, name: Str, former: Str) {
+  claim succeeds
+    == ((old self).mark_called(name) is some(mark)
+      and ((old self).mark_called(former) is none or (old self).mark_called(former) == mark))
+  claim if succeeds { @mark_called(former) == (old self).mark_called(name) }
+
+  // No name is ever taken from the mark that has it, and no mark is added or renamed.
+  claim every other: Text {
+    (other == former and (old self).mark_called(former) is none)
+      or @mark_called(other) == (old self).mark_called(other)
+  }
+
+  claim identical(@marks, old @marks)
+  claim identical(@sections, old @sections) and @keeps_ends(old self)
+
+  mark = @find_mark(name)
+  if @id_called(former) is some(owner) {
+    if owner == mark { return }
+    if @former_names.has(former) { fail Refusal.shared_former_name(former) }
+    fail Refusal.reused_name(former)
+  }
+
+  @former_names[former] = mark
 }
 
 pub fn Survey.add_benchmark(edit self, name: Str, height: Height) {
   claim succeeds == (old self).accepts_benchmark(name)
   claim if succeeds { @adds_benchmark(old self, name, height) }
 
-  edit mark = @marks.at(@find_mark(name))
-  if mark.fixed_height is not none { fail Refusal.repeated_benchmark(name) }
-  mark.fixed_height = height
+  id = @find_mark(name)
+  if @marks.at(id).fixed_height is not none { fail Refusal.repeated_benchmark(@marks.name_of(id)) }
+  @marks.at(id).fixed_height = height
 }
 
 pub fn Survey.add_section(edit self, name: Str, from: Str, to: Str, take section: Section) {
@@ -96,14 +136,20 @@ pub fn Survey.add_section(edit self, name: Str, from: Str, to: Str, take section
 
   start = @find_mark(from)
   end = @find_mark(to)
-  if start == end { fail Refusal.same_ends(from) }
+  if start == end { fail Refusal.same_ends(@marks.name_of(start)) }
   id = @sections.add(name, section) else fail Refusal.repeated_section(name)
   @starts.put(start, id)
   @ends.put(end, id)
 }
 
-// Returns the position of the mark that has this name.
+// Returns the position of the mark that has this name, as its present name or a former one.
 pub spec fn Survey.mark_called(self, name: Str) -> Size? {
+  if @former_names.get(name) is some(id) { return @marks.by_id.position_of(id) }
+  @mark_now_called(name)
+}
+
+// Returns the position of the mark that has this as its present name.
+pub spec fn Survey.mark_now_called(self, name: Str) -> Size? {
   @marks.by_id.position_of(try @marks.find(name))
 }
 
@@ -129,6 +175,7 @@ pub spec fn Survey.adds_benchmark(self, before: Survey, name: Str, height: Heigh
     and @marks.by_id.values
       == before.marks.by_id.values.with_item_at(mark, Mark { fixed_height: height })
     and (every other: Text { @mark_called(other) == before.mark_called(other) })
+    and (every other: Text { @mark_now_called(other) == before.mark_now_called(other) })
     and identical(@sections, before.sections)
     and @keeps_ends(before)
 }
@@ -151,6 +198,7 @@ pub spec fn Survey.adds_section(
     and @joins(added, start, end)
     and (every earlier in 0..added { @section_name(earlier) == before.section_name(earlier) })
     and identical(@marks, before.marks)
+    and identical(@former_names, before.former_names)
     and @keeps_ends(before)
 }
 
@@ -165,13 +213,16 @@ pub spec fn Survey.keeps_ends(self, before: Survey) -> Bool {
   }
 }
 
+fn Survey.id_called(self, name: Str) -> Id<Mark>? { @marks.find(name) else @former_names.get(name) }
+
 fn Survey.find_mark(self, name: Str) -> Id<Mark> {
-  @marks.find(name) else fail Refusal.unknown_mark(name)
+  @id_called(name) else fail Refusal.unknown_mark(name)
 }
 
+// Returns a mark's present name.
 pub fn Survey.mark_name(self, mark: Size) -> Str {
   claim every name: Text {
-    if @mark_called(name) == mark { result == name }
+    if @mark_now_called(name) == mark { result == name }
   }
 
   @marks.name_of(@marks.by_id.id_at(mark))

@@ -36,3 +36,44 @@ test "a benchmark has to be a mark" {
   var survey = three_marks()
   expect survey.add_benchmark("X", 1) fails :unknown_mark("X")
 }
+
+// A was once called K1, and B was K2 and K3.
+fn renamed_marks() -> Survey {
+  var survey = three_marks()
+  for (name, former) in [("A", "K1"), ("B", "K2"), ("B", "K3")] {
+    survey.add_former_name(name, former)
+  }
+
+  survey
+}
+
+test "a former name stands for its mark, which keeps its present name" {
+  var survey = renamed_marks()
+  survey.add_benchmark("K2", 10)
+  survey.add_section("K1", "K3", "K1", flat)
+  expect survey.marks.by_id.values.map(mark => mark.fixed_height) == [none, some(10), none]
+  expect survey.ends_of(0) == (1, 0) and survey.section_name(0) == "K1"
+  expect survey.mark_name(0) == "A" and survey.mark_name(1) == "B"
+}
+
+test "a name that's given twice for one mark counts once" {
+  var survey = renamed_marks()
+  survey.add_former_name("B", each("K2", "B"))
+  expect survey.former_names == renamed_marks().former_names
+}
+
+test "two marks can't share a name, whichever of them has it first" {
+  var survey = renamed_marks()
+  expect survey.add_former_name("C", "K1") fails :shared_former_name("K1")
+  expect survey.add_former_name("C", "A") fails :reused_name("A")
+  expect survey.add_mark("K1") fails :reused_name("K1")
+  expect survey.former_names == renamed_marks().former_names and survey.marks.by_id.size() == 3
+}
+
+test "two names of one mark are refused as its present name would be" {
+  var survey = renamed_marks()
+  (first, second) = (each("B", "K2", "K3"), each("B", "K2", "K3"))
+  survey.add_benchmark(first, 10)
+  expect survey.add_benchmark(second, 10) fails :repeated_benchmark("B")
+  expect survey.add_section("s", first, second, flat) fails :same_ends("B")
+}
