@@ -5,13 +5,23 @@ import ./spelling
 import ./survey { Height, Length, Section, Survey, Tags }
 
 // A control character can't be shown, so two such names could look alike in the report.
+fn is_printable(name: Str) -> Bool { not name.char_list().any(c => c.is_unsafe_to_print()) }
+
 type Name = Text
-  where not it.is_empty(), "can't be blank",
-    not it.char_list().any(c => c.is_unsafe_to_print()), "can't have a control character"
+  where not it.is_empty(), "can't be blank", is_printable(it), "can't have a control character"
+
+type Names = Text where names_in(it).all(is_printable), "can't have a control character"
+
+// What's dropped around each name in a list, as it is around a cell.
+const padding = ascii_set(" \t")
+
+fn names_in(cell: Str) -> List<Str> {
+  cell.split(';').map(name => name.trim_chars(padding)).filter(name => not name.is_empty())
+}
 
 type Epoch = Text where decimal.Unbounded.read(it) is not none, "must be a number, such as 2019.5"
 
-data MarkRow { mark: Name }
+data MarkRow { mark: Name, former_names: Names? }
 data BenchmarkRow { mark: Name, height_m: Height }
 
 data SectionRow {
@@ -29,11 +39,13 @@ MarkRow is csv.Csv
 BenchmarkRow is csv.Csv
 SectionRow is csv.Csv
 
+const optional_columns: [Str] = ["former_names"]
+
 // The message says what's wrong with a file, and on which line.
 pub data BadInput { message: Text }
 
 pub fn add_marks(edit survey: Survey, text: Str) {
-  each_row<MarkRow>(text, row => survey.add_mark(row.mark))
+  each_row<MarkRow>(text, row => row.add_to(edit survey))
 }
 
 pub fn add_benchmarks(edit survey: Survey, text: Str) {
@@ -42,6 +54,13 @@ pub fn add_benchmarks(edit survey: Survey, text: Str) {
 
 pub fn add_sections(edit survey: Survey, text: Str) {
   each_row<SectionRow>(text, row => row.add_to(edit survey))
+}
+
+fn MarkRow.add_to(self, edit survey: Survey) {
+  survey.add_mark(@mark)
+  if @former_names is some(cell) {
+    for former in names_in(cell) { survey.add_former_name(@mark, former) }
+  }
 }
 
 fn BenchmarkRow.add_to(self, edit survey: Survey) {
@@ -82,13 +101,14 @@ fn each_row<Row: csv.Csv + Owned>(file: Str, add: fn(Row) fails survey.Refusal) 
     max_row_bytes: text.size + 1,  // The file is already in memory, so a row needs no limit.
   })
 
+  options = csv.RecordOptions { allow_missing: optional_columns, trim_cells: true }
   var has_header = false
   {
     for line in text.lines() {
       outcome = read_line(edit reader, line)
       if not reader.is_mid_row() { check_later_lines(reader) }
       match outcome {
-        :row => add(reader.decode<Row>(csv.RecordOptions { trim_cells: true }))
+        :row => add(reader.decode<Row>(options))
         :invalid(kind) => fail csv.ParseError { line: reader.error_line(), kind }
         :need_input if not has_header and not reader.names.is_empty() => {
           check_header(reader.names, csv.column_names<Row>())
@@ -144,7 +164,7 @@ fn commas_in(line: [u8]) -> Int { line.count(byte => byte == ',') }
 fn check_header(names: [Text], columns: [Text]) {
   for column in columns {
     count = names.count(name => name.trim() == column)
-    if count == 0 {
+    if count == 0 and not optional_columns.has(column) {
       fail BadInput { message: "the header has no column called {column}" }
     }
 

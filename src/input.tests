@@ -84,6 +84,56 @@ test "a bad row is refused, with its line" {
     == "a row has a different number of cells than the header, on line 2"
 }
 
+// Returns the present name of the mark that `name` stands for, or else what's wrong.
+fn mark_meant_by(name: Str, marks: Str) -> Text {
+  var survey = Survey.new()
+  add_marks(edit survey, marks) catch e { return e.message }
+  survey.add_benchmark(name, 1) catch e { return "{e}" }
+  mark = survey.marks.by_id.values.find_where(mark => mark.fixed_height is not none)
+  survey.mark_name(mark else panic("there's a benchmark"))
+}
+
+test "former names are split at semicolons, and then read as any name is" {
+  marks =
+    " former_names ,mark\n,A;1\n\" ;K 1;;\t0417\u{a0}; K 1 ;B;Mu\u{308}hle, N\u{200b};\",B\n;,C\n"
+  expect mark_meant_by(each("K 1", "0417", "M\u{fc}hle, N", "B"), marks) == "B"
+  expect mark_meant_by("A;1", marks) == "A;1"
+
+  unknown = each("k 1", "417", "K", "A", "")
+  expect mark_meant_by(unknown, marks) == "there's no mark called {unknown}"
+}
+
+test "a former name can't have a control character, even a line break beside a semicolon" {
+  cell = each("K\u{1b}", "K1;K\t2", "K1;\u{c}", "K1;\u{202e}K2", "\"K1;\nK2\"")
+  expect mark_meant_by("A", "mark,former_names\nA,{cell}\n")
+    == "former_names: can't have a control character, on line 2"
+}
+
+test "a name that two marks have is refused, with the later one's line" {
+  (rows, problem) = each(
+    ("A,K\nB,\nC,L; K", "the former name K is given to two marks"),
+    ("A,\u{e9}\nB,\nC,e\u{301}", "the former name \u{e9} is given to two marks"),
+    ("A,C\nB,\nC,", "C is one mark's present name and another's former name"),
+    ("A,\nB,\nC,A", "A is one mark's present name and another's former name"),
+    ("A,A\nB,\nA,", "the mark A is listed twice"),
+  )
+
+  expect mark_meant_by("B", "mark,former_names\n{rows}\n") == "{problem}, on line 4"
+}
+
+test "the column of former names can't be there twice, or stand in for the marks" {
+  rows = each("", "A,,\n")
+  expect mark_meant_by("A", "former_names,mark, former_names\n{rows}")
+    == "the header has 2 columns called former_names"
+  expect mark_meant_by("A", "former_names\nA\n") == "the header has no column called mark"
+}
+
+test "a column of former names is ignored outside the marks file" {
+  var survey = two_marks()
+  add_benchmarks(edit survey, "mark,height_m,former_names,former_names\nA,1,K,B\n")
+  expect survey.add_benchmark("K", 2) fails :unknown_mark("K")
+}
+
 const other_names: List<Text> = ["note", " note", "", " ", "Mark", "height", "a, b", "long\nname"]
 
 const other_cells: List<Text> = [

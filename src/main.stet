@@ -11,7 +11,7 @@ import ./survey { Survey }
 
 // Adjusts the leveling sections that a saved condition chooses.
 data Options {
-  marks: cli.File,        // CSV with the column mark
+  marks: cli.File,        // CSV with the column mark, and optionally former_names, as in: K12; 0417
   benchmarks: cli.File,   // CSV with the columns mark and height_m
   sections: cli.File,     // CSV with section, from, to, difference_m, length_km and the three tags
   condition: cli.File,    // the saved condition, such as: epoch >= 2019 and instrument != 'DL-2'
