@@ -3,6 +3,7 @@ import random { Rng }
 import unicode
 import server/scenarios { CommandResult, read_file, run_command, write_file }
 import ./drawn_conditions { Drawn, DrawnTags, draw_condition, draw_tags }
+import ./former_name_cases
 import ./samples { Row, Sample, extreme_sample_from, rounding, sample_from }
 import ./survey { Kilometers, Meters }
 import ./tolerance_cases as cases
@@ -621,4 +622,62 @@ test "the checks, the list and the counts follow from the figures that are shown
     expect printed.contains("\nOver tolerance: loops {loops_over}, sections {over.size}\n")
     expect printed.contains("\nUnchecked: sections {unchecked[0]}, heights {unchecked[1]}\n")
   })
+}
+
+test "the worked cases for former names give their reports" with scenarios {
+  worked = each(
+    former_name_cases.renamed, former_name_cases.three_seasons, former_name_cases.cut_off,
+    former_name_cases.lookalikes,
+  )
+  with_tool(() => {
+    write_file("m.csv", worked.marks)
+    write_file("b.csv", worked.benchmarks)
+    write_file("s.csv", "{sections.lines()[0]}\n{worked.sections}")
+    write_file("c.txt", worked.condition)
+    expect run_command("{arguments} {worked.options}") == CommandResult { stdout: worked.report }
+  })
+}
+
+test "a mistake with a former name exits with 1, and names the file and the line" with scenarios {
+  renamed = "mark,former_names\nBM1,\nChurch,K12\n"
+  s1 = "s1,BM1,Church,1.2500,1,2016,DL-2,Kim\n"
+  (marks_file, rows, problem) = each(
+    (
+      renamed + "Mill,K13; K12\n",
+      s1,
+      "m.csv: the former name K12 is given to two marks, on line 4",
+    ),
+    (
+      renamed + "K12,\n",
+      s1,
+      "m.csv: K12 is one mark's present name and another's former name, on line 4",
+    ),
+    (
+      renamed,
+      s1 + "s2,K12,Church,0.0000,0.1,2021,DL-3,Lee\n",
+      "s.csv: the section starts and ends at Church, on line 3",
+    ),
+    (
+      renamed,
+      "s1,BM1,K12,1.2500,1,2016,DL-2,Kim\ns2,k12,BM1,-1.2500,1,2021,DL-3,Lee\n",
+      "s.csv: there's no mark called k12, on line 3",
+    ),
+    (
+      "mark,former_names,former_names\nBM1,,\nChurch,K12,0417\n",
+      s1,
+      "m.csv: the header has 2 columns called former_names",
+    ),
+  )
+
+  with_tool(() => {
+    write_file("m.csv", marks_file)
+    write_file("b.csv", "mark,height_m\nBM1,100.0000\n")
+    write_file("s.csv", "{sections.lines()[0]}\n{rows}")
+    write_file("c.txt", "true\n")
+    expect run_command(arguments) == CommandResult { exit_code: 1, stderr: "adjust: {problem}\n" }
+  })
+}
+
+test "the help mentions the column of former names" with scenarios {
+  with_tool(() => { expect run_command("--help").stdout.contains("former_names") })
 }
