@@ -308,3 +308,30 @@ test "a quote that's left open never takes in the next row" (kind: Kind, seed: u
     panic("this lost a row: {text}")
   }
 }
+
+// A row's first name is its present one. There are so few names that rows often share one.
+test "a marks file is refused exactly when two of its rows share a name" (seed: u64) {
+  var rng = random.new(seed)
+  for _ in 0..50 {
+    rows =
+      List.filled_by(rng.below(5), _ => List.filled_by(1 + rng.below(4), _ => "n{rng.below(12)}"))
+    text = "mark,former_names\n" + rows.map(row => "{row[0]},{row[1..].join(";")}\n").join("")
+    var earlier = List<Text>(), clash: Size? = none
+    for index, row in rows {
+      if clash is none and row.any(name => earlier.has(name)) { clash = index }
+      earlier.extend(row)
+    }
+
+    if clash is some(index) {
+      problem = mark_meant_by("n0", text)
+      expect problem.ends_with(", on line {index + 2}")
+      expect rows[index].any(
+        name => problem.words().has(name) and rows[..index].any(row => row.has(name))
+      )
+    } else {
+      for row in rows {
+        for name in row { expect mark_meant_by(name, text) == row[0] }
+      }
+    }
+  }
+}

@@ -681,3 +681,47 @@ test "a mistake with a former name exits with 1, and names the file and the line
 test "the help mentions the column of former names" with scenarios {
   with_tool(() => { expect run_command("--help").stdout.contains("former_names") })
 }
+
+// Gives each mark up to three former names, some of which are also sections' names or tags.
+fn Job.draw_former_names(self, edit rng: Rng) -> List<List<Text>> {
+  var unused = List.filled_by(@names.size, n => "s{n}") + List.filled_by(@names.size, n => "M{n}")
+  unused.append(List.filled_by(@names.size, n => "K {n}") + ["Kim", "DL-2", "2019"])
+  rng.shuffle(edit unused)
+  @names.map(_ => unused.split_off(unused.size - rng.below(4)))
+}
+
+// Changes each cell of a file that has a mark's present name to any of that mark's names.
+fn Job.use_any_names(self, edit rng: Rng, path: Str, former_names: [List<Text>]) {
+  text = read_file(path) else panic("the job wrote it")
+  var rows = text.lines().map(line => line.split(',').map(cell => "{cell}"))
+  for edit row in rows {
+    for edit cell in row {
+      mark = @names.find(cell) else continue
+      cell = rng.choice(former_names[mark] + [cell]) else panic("it has its present name")
+    }
+  }
+
+  write_file(path, rows.map(row => row.join(",")).join("\n"))
+}
+
+test "the report is the same whichever names the rows use, and with no former names" (
+  seed: u64,
+  tolerance: Tolerance?,
+) with scenarios {
+  var rng = random.new(seed)
+  job = draw_job(edit rng)
+  former_names = job.draw_former_names(edit rng)
+  command = if tolerance is some(k) { "{arguments} --tolerance {k}" } else { "{arguments}" }
+  with_tool(() => {
+    job.write_files(edit rng)
+    plain = run_command(command)
+    write_csv(edit rng, "m.csv", "mark,former_names", job.names.map(name => [name, ""]))
+    expect plain.exit_code == 0 and run_command(command) == plain
+
+    var rows = List<List<Text>>()
+    for mark, name in job.names { rows.push([name, former_names[mark].join("; ")]) }
+    write_csv(edit rng, "m.csv", "mark,former_names", rows)
+    for path in ["b.csv", "s.csv"] { job.use_any_names(edit rng, path, former_names) }
+    expect run_command(command) == plain
+  })
+}

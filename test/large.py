@@ -36,10 +36,24 @@ def make_survey():
     return marks, {mark: Decimal(truth[mark]) / 10_000 for mark in rng.sample(marks, 30)}, sections
 
 
-def adjust(marks, benchmarks, sections):
+def with_former_names(marks, benchmarks, sections):
+    """The same survey, where each mark has two former names, and a row uses any of the three."""
+    rng = random.Random(2)
+    names = {mark: [mark, f"K {n}", f"{n:06}"] for n, mark in enumerate(marks)}
+    return (
+        ["mark,former_names", *(f"{mark},{'; '.join(names[mark][1:])}" for mark in marks)],
+        {rng.choice(names[mark]): height for mark, height in benchmarks.items()},
+        {
+            name: s._replace(start=rng.choice(names[s.start]), end=rng.choice(names[s.end]))
+            for name, s in sections.items()
+        },
+    )
+
+
+def adjust(mark_lines, benchmarks, sections):
     """Runs the program, and returns the rows of each table in its report, split into words."""
     files = {
-        "marks": ["mark", *marks],
+        "marks": mark_lines,
         "benchmarks": ["mark,height_m", *(f"{mark},{h}" for mark, h in benchmarks.items())],
         "sections": ["section,from,to,difference_m,length_km,epoch,instrument,observer"]
         + [f"{name},{','.join(map(str, s))},DL-3,Kim" for name, s in sections.items()],
@@ -57,7 +71,10 @@ def adjust(marks, benchmarks, sections):
 
 
 marks, benchmarks, sections = make_survey()
-height_rows, group_rows, residual_rows, loop_rows, undecided = adjust(marks, benchmarks, sections)
+tables = adjust(["mark", *marks], benchmarks, sections)
+assert adjust(*with_former_names(marks, benchmarks, sections)) == tables
+
+height_rows, group_rows, residual_rows, loop_rows, undecided = tables
 heights = {row[0]: Decimal(row[1]) for row in height_rows}
 groups = {mark: group for group, mark in group_rows}
 used = {name: s for name, s in sections.items() if s.epoch == "2020"}
