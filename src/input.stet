@@ -21,7 +21,7 @@ fn names_in(cell: Str) -> List<Str> {
 
 type Epoch = Text where decimal.Unbounded.read(it) is not none, "must be a number, such as 2019.5"
 
-data MarkRow { mark: Name, former_names: Names? }
+data MarkRow { mark: Name, former_names: Names = "" }
 data BenchmarkRow { mark: Name, height_m: Height }
 
 data SectionRow {
@@ -45,7 +45,7 @@ const optional_columns: [Str] = ["former_names"]
 pub data BadInput { message: Text }
 
 pub fn add_marks(edit survey: Survey, text: Str) {
-  each_row<MarkRow>(text, row => row.add_to(edit survey))
+  each_row<MarkRow>(text, row => add_mark_row(edit survey, row.mark, names_in(row.former_names)))
 }
 
 pub fn add_benchmarks(edit survey: Survey, text: Str) {
@@ -56,10 +56,19 @@ pub fn add_sections(edit survey: Survey, text: Str) {
   each_row<SectionRow>(text, row => row.add_to(edit survey))
 }
 
-fn MarkRow.add_to(self, edit survey: Survey) {
-  survey.add_mark(@mark)
-  if @former_names is some(cell) {
-    for former in names_in(cell) { survey.add_former_name(@mark, former) }
+fn add_mark_row(edit survey: Survey, name: Str, former_names: [Str]) {
+  // It's refused exactly when an earlier mark has one of its names.
+  claim succeeds
+    == ((old survey).mark_called(name) is none
+      and every former in former_names { (old survey).mark_called(former) is none })
+  claim if succeeds { survey.adds_mark(old survey, name, former_names) }
+
+  survey.add_mark(name)
+  for at, former in former_names {
+    invariant survey.adds_mark(old survey, name, former_names[..at])
+    invariant every done in former_names[..at] { (old survey).mark_called(done) is none }
+
+    survey.add_former_name(name, former)
   }
 }
 

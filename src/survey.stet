@@ -168,6 +168,21 @@ pub spec fn Survey.accepts_section(self, name: Str, from: Str, to: Str) -> Bool 
     and start != end
 }
 
+// Whether the only change since `before` is one more mark, for which just these names stand.
+pub spec fn Survey.adds_mark(self, before: Survey, name: Str, former_names: [Str]) -> Bool {
+  added = before.marks.by_id.size()
+  @marks.by_id.values == before.marks.by_id.values + [Mark {}]
+    and (every other: Text {
+      is_given = other == name or former_names.has(other)
+      @mark_called(other) == if is_given { added } else { before.mark_called(other) }
+    })
+    and (every other: Text {
+      @mark_now_called(other) == if other == name { added } else { before.mark_now_called(other) }
+    })
+    and identical(@sections, before.sections)
+    and @keeps_ends(before)
+}
+
 // Whether the only change since `before` is that the mark with this name has this height.
 pub spec fn Survey.adds_benchmark(self, before: Survey, name: Str, height: Height) -> Bool {
   @mark_called(name) is some(mark)
