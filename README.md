@@ -12,11 +12,19 @@ Three are CSV, with a header. Columns can be in any order, and others are ignore
 
 | Option | Columns |
 |-|-|
-| `--marks` | `mark`. List every mark, including the benchmarks. |
+| `--marks` | `mark`, and optionally `former_names`. List every mark, including the benchmarks. |
 | `--benchmarks` | `mark`, `height_m` |
 | `--sections` | `section` (its name), `from`, `to`, `difference_m`, `length_km`, `epoch`, `instrument`, `observer` |
 
 `difference_m` is the height of `to` minus that of `from`. Heights and differences have at most four decimal places. `epoch` is a number, such as 2019 or 2019.5. Leave a tag blank if it wasn't recorded.
+
+If a mark was renamed, list it once, and put its old names in `former_names`, with semicolons between them:
+
+    mark,former_names
+    BM1,
+    Church,K12; 0417
+
+A benchmark's `mark` or a section's `from` or `to` can then be any of those names, in any epoch, and the report shows only the present one. Two marks can't share a name, so a former name is refused if it's also another mark's former or present name.
 
 A quoted note in an ignored column can run over several lines. But so that a stray quote can't swallow rows, a row or a header is refused if any line after its first has at least as many commas as the header has between its columns. Every comma on that line counts, quoted or not, so a real note with that many is refused too. The commas between the cells after a note also count, so long notes are best kept in the last column.
 
@@ -57,8 +65,10 @@ With a tolerance, 200,000 sections in lines between 10,000 junctions take about 
 
 ## What's proved, and what's tested
 These are **proved** of storing a row, once its cells have been read:
-- A section is stored under its name, with its difference, length and tags, from the mark that `from` names to the one that `to` names. A benchmark's height goes to the mark that it names. No other mark or section changes.
-- A row is refused only if it repeats a name, names a mark that doesn't exist, or starts and ends at one mark, and it always refuses those.
+- A mark's row adds exactly one mark, however many former names it has. Each of the row's names then stands for that mark, and every other name stands for what it did before. The name that's looked up for the report is the present one. Splitting the cell into names is only tested.
+- A section is stored under its name, with its difference, length and tags, from the mark that `from` names to the one that `to` names. A benchmark's height goes to the mark that it names. That holds for present and former names alike. No other mark or section changes.
+- A row is refused only if it has a name that an earlier mark or section has taken, repeats a benchmark, names a mark that doesn't exist, or starts and ends at one mark, and it always refuses those. Marks and sections don't take names from each other.
+- Every former name stands for one mark that exists, and isn't any mark's present name.
 - Every stored section has both its ends, and they're two different marks that exist.
 
 These are **proved** of the results, for every stored survey on which the adjustment finishes:
@@ -88,5 +98,6 @@ These are **only tested**:
 - That each height is the least-squares solution, rounded to 0.01 mm. Surveys of up to 12 marks are compared with an exact solver, over the whole range of lengths, heights and differences. There's also a line of 10,000 sections, and a network of 100,000 marks. The solver uses floats, so a loop that fails to close by a million kilometers or more can leave the last digits wrong.
 - The figures that a tolerance adds. For surveys of up to 12 marks, over the whole range of lengths, an exact solver adjusts again without each section, and gives the equivalent lengths and the errors. There's also a line and a network of 200,000 sections each.
 - That a tolerance changes nothing else in the report. The adjustment is never given it, and drawn files are run with it and without.
+- That the whole report is the same whichever of its marks' names a row uses, and the same as with no former names. Drawn files are run each way, with a tolerance and without, and so is the network of 100,000 marks, without one.
 - Reading the files, which includes finding every row in them and refusing a quote that takes in a row, and printing the report. Drawn files go through the whole command, and each printed table is compared with plain models. Files that read the same, but have other spaces, invisible characters or accents typed another way, have to give the same report.
 - That the program finishes without a crash.
