@@ -64,30 +64,35 @@ These figures are worked out to about 30 digits, and rounded to the nearest from
 With a tolerance, 200,000 sections in lines between 10,000 junctions take about 2 seconds, and a million take 9 seconds and 1.4 GB. A full grid takes about four times as long as without one.
 
 ## What's proved, and what's tested
+No proof covers reading the files, the arithmetic that finds the heights, or printing the report. Those are tested.
+
 These are **proved** of storing a row, once its cells have been read:
-- A mark's row adds exactly one mark, however many former names it has. Each of the row's names then stands for that mark, and every other name stands for what it did before. The name that's looked up for the report is the present one. Splitting the cell into names is only tested.
+- A mark's row adds exactly one mark, however many former names it has. Each of the row's names then stands for that mark, and no other name changes its meaning. Splitting `former_names` at its semicolons is only tested.
+- Looking up a mark's name for the report gives its present name.
 - A section is stored under its name, with its difference, length and tags, from the mark that `from` names to the one that `to` names. A benchmark's height goes to the mark that it names. That holds for present and former names alike. No other mark or section changes.
-- A row is refused only if it has a name that an earlier mark or section has taken, repeats a benchmark, names a mark that doesn't exist, or starts and ends at one mark, and it always refuses those. Marks and sections don't take names from each other.
+- A mark is refused exactly when an earlier mark has one of its names, present or former.
+- A benchmark is refused exactly when its mark doesn't exist, or is already a benchmark.
+- A section is refused exactly when an earlier section has its name, one of its marks doesn't exist, or it starts and ends at one mark.
 - Every former name stands for one mark that exists, and isn't any mark's present name.
 - Every stored section has both its ends, and they're two different marks that exist.
 
-These are **proved** of the results, for every stored survey on which the adjustment finishes:
+These are **proved** of the results, whenever the adjustment finishes:
 - Every mark has a height or is in exactly one cut-off group, and never both. It has a height exactly when used sections connect it to a benchmark, and each cut-off group is one whole connected part.
 - A section is used, once, exactly when the program evaluates the condition to true for it, and is undecided exactly when that gives no answer. Reading and evaluating the condition are only tested.
 - A benchmark keeps its height.
 - Where a section's marks have heights, its difference plus its residual is exactly the difference of those heights.
-- Each loop follows used sections back to its start, without repeating a section or a mark, and its misclosure is the sum of their signed differences.
-- The loops are independent, since each has a section that's in none before it. None is missing: there are as many as the used sections, minus the marks, plus the connected parts, which is the most that a network can have.
-- The residuals cancel the misclosure of every loop exactly, in a cut-off group too, and even of a loop that isn't reported.
+- Each listed loop follows used sections back to its start, without repeating a section or a mark, and its misclosure is the sum of their signed differences.
+- The listed loops are a full independent set. Each has a section that's in none before it, and their number is the used sections, minus the marks, plus the connected parts. Any other loop is a combination of them, and isn't listed.
+- The residuals cancel the misclosure of every loop exactly, in a cut-off group too, and even of a loop that isn't listed.
 
 This is **proved** of the warnings:
-- Of the comparisons with quoted text that the program finds in the condition, it picks for a warning exactly those that it evaluates to true for no section. Finding them and printing the warnings are only tested.
+- Each comparison that's checked for a warning gets one exactly when the program finds it true for no section. Picking out the comparisons to check is only tested.
 
-These are **proved** of a tolerance, for every adjustment on which the checking finishes:
+These are **proved** of a tolerance, whenever the checking finishes:
 - A height is unchecked exactly when leaving out some one used section would cut its mark off.
 - A section is unchecked exactly when leaving it out would cut a mark off from the benchmarks, or would split a cut-off group.
-- A loop or section is over exactly when the size of its misclosure exceeds its allowance, in whole tenths. A loop is judged by the misclosure above. Working out the allowances and the sections' misclosures, and printing them, are only tested.
-- Each section that's over is listed once, with its own figures, and no other is. None comes after one that's fewer times over its allowance. The order of ties is only tested.
+- A listed loop or a checked section is over exactly when the size of its misclosure exceeds its allowance, in whole tenths of a millimeter. Working out the allowances and the sections' misclosures is only tested. **A loop that isn't listed isn't checked**, and can miss by more than the tolerance even when nothing in the report is over.
+- Each section that's over is listed once, with its own figures, and no other is. The list is worst first, by how many times over its allowance each is. The order of ties is only tested.
 
 This is **checked on every run**, and it's proved that no result skips the check:
 - The residuals meet the conditions for least squares. At each mark that isn't a benchmark, even a cut-off one, the weighted mean of the signed residuals is within 0.0101 mm of zero. If it isn't, the program stops with exit code 101 and prints no report. The check itself is only tested. It looks at one mark at a time, so it can miss an error that builds up slowly along a line, or that moves marks together which much shorter sections join.
