@@ -42,3 +42,25 @@ A smaller thing: a difference of `1.2E+00` is refused as not "a number with at m
 - About 80 conditions, nesting up to and past the limit, and the edges of numbers, epochs and tolerances.
 - Files that were empty, doubled, cut short, not UTF-8, piped or linked, the report as input, and a full disk.
 - About 30 large surveys. Grids of lines, ladders, double runs, repeated seasons and 500,000 former names took from 0.1 to 8 seconds. A grid with 300 long lines across it took 15.
+
+## 2027-01-07, a second review, at 55bdd49
+I found no new bug. The code hasn't changed since the review above, so its bug is still there: 2,000 closed runs from one benchmark took 120 seconds.
+
+### For the owner to decide
+These are in addition to the five above. README.md or NOTES.md allows each, and I saw each with exit code 0 and no warning.
+1. **An observation that's entered twice checks itself.** Alone, `s1,A,B,1.5,1,2019,DL-3,Kim` leaves B `unchecked`. Add the same row as `s2`, and both sections are `ok`, nothing is unchecked, and B's error is 0.00 mm. That could happen when field books are merged and renumbered. Should rows that differ only in their names get a warning?
+2. **A slip in the `former_names` header turns the column off.** It's ignored if it's headed `Former_names` or `former names`, or if its quoted name ends in a line break, as a spreadsheet's cell can. A row that uses an old name is then usually refused. But if `K12` is still listed beside `Church,K12`, which the right header refuses, one mark is adjusted as two: I got 101.00 m and 101.05 m. Should a header that nearly matches be refused?
+3. **An epoch is any number, and not a year.** `epoch != 2019` uses a section of 2019.5, and `epoch <= 2019` excludes it. `epoch >= 2019` uses one dated `20160315`, and excludes one dated `21`. Should an epoch that can't be a year get a warning?
+4. **Only an empty tag counts as not recorded.** `instrument != 'DL-2'` uses a section whose instrument is `N/A`, `-`, `?` or the report's own `(blank)`, where an empty cell would leave it undecided.
+5. **Case is ignored only in ASCII letters.** `not observer contains 'müller'` excludes `Müller` and uses `MÜLLER`.
+
+A smaller thing: a section that's in no loop can show a residual of ±0.01 mm, where least squares gives 0. Hold A at 947.5958, and level to B twice, with 1.8504 over 1 km and 1.8505 over 3 km. B is then exactly halfway between two hundredths of a millimeter. A spur on from B, with 5.9587 over 0.909 km, 9.8171 over 1.642 km and −3.1035 over 1.816 km, shows 0.01, −0.01 and 0.00, since its marks don't all round the same way.
+
+### What I tried
+- 40 networks of 60 to 140 marks, with blunders and lengths from 1 m to 100 km, against a 60-digit solver written for this review. Every height, height's error, and section's misclosure and allowance agreed.
+- 390 surveys built to give a misclosure or an allowance of an exact half, with up to 3,000 sections to a line and heights up to 8,000 m. The sections of a line, and a lone loop and its sections, always rounded the same way.
+- 1,500 networks of up to 300 marks, at the limits of lengths, heights and differences. None crashed or failed the check on least squares.
+- 2,343 slips of one character in a sections file with quotes, CRLF and a note of two lines. Each deleted a character, or put in a quote, comma, space, CR or LF. The file was always refused, or read with all its rows.
+- About 200 odd numbers, epochs, tags, headers and conditions, including line breaks in a column's name, escapes, `null` and precedence.
+- Odd options, a path that isn't UTF-8, input and output pipes that stall for 75 seconds, a pipe that doesn't block, and a closed output.
+- About 30 large surveys, most with 200,000 sections and a tolerance: shuffled rows, side shots, runs out and back, a doubled ring, every mark a benchmark, 16,384 columns, an unclosed quote and lists of 1,000 values. Most took under 7 seconds. The slowest were a list of 1,000 epochs (10), 500 seasons around a ring of 40 marks (16), a million shuffled sections (21), and 50,000 junctions with two sections to a line (26).
