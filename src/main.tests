@@ -4,6 +4,7 @@ import unicode
 import server/scenarios { CommandResult, read_file, run_command, write_file }
 import ./drawn_conditions { Drawn, DrawnTags, draw_condition, draw_tags }
 import ./former_name_cases
+import ./notation_cases
 import ./samples { Row, Sample, extreme_sample_from, rounding, sample_from }
 import ./survey { Kilometers, Meters }
 import ./tolerance_cases as cases
@@ -624,11 +625,7 @@ test "the checks, the list and the counts follow from the figures that are shown
   })
 }
 
-test "the worked cases for former names give their reports" with scenarios {
-  worked = each(
-    former_name_cases.renamed, former_name_cases.three_seasons, former_name_cases.cut_off,
-    former_name_cases.lookalikes,
-  )
+fn expect_report(worked: former_name_cases.Case) {
   with_tool(() => {
     write_file("m.csv", worked.marks)
     write_file("b.csv", worked.benchmarks)
@@ -636,6 +633,15 @@ test "the worked cases for former names give their reports" with scenarios {
     write_file("c.txt", worked.condition)
     expect run_command("{arguments} {worked.options}") == CommandResult { stdout: worked.report }
   })
+}
+
+test "the worked cases for former names give their reports" with scenarios {
+  expect_report(
+    each(
+      former_name_cases.renamed, former_name_cases.three_seasons, former_name_cases.cut_off,
+      former_name_cases.lookalikes,
+    )
+  )
 }
 
 test "a mistake with a former name exits with 1, and names the file and the line" with scenarios {
@@ -723,5 +729,17 @@ test "the report is the same whichever names the rows use, and with no former na
     write_csv(edit rng, "m.csv", "mark,former_names", rows)
     for path in ["b.csv", "s.csv"] { job.use_any_names(edit rng, path, former_names) }
     expect run_command(command) == plain
+  })
+}
+
+test "the worked cases for hyphens give their reports" with scenarios {
+  expect_report(each(notation_cases.pasted_tags, notation_cases.hyphens_everywhere))
+}
+
+test "two marks can't differ only in their hyphens" with scenarios {
+  with_tool(() => {
+    write_file("m.csv", "mark\nA\nK-12\nK\u{2011}12\n")
+    stderr = "adjust: m.csv: the mark K-12 is listed twice, on line 4\n"
+    expect run_command(arguments) == CommandResult { exit_code: 1, stderr }
   })
 }

@@ -1,0 +1,89 @@
+// The owner's worked cases for other ways to write the same thing, which main.tests runs.
+import ./former_name_cases { Case }
+
+// Each kind of hyphen is excluded, but another case isn't.
+pub const pasted_tags = Case {
+  marks: "mark\nA\nB\n",
+  benchmarks: "mark,height_m\nA,100\n",
+  sections: """
+    s1,A,B,1.5001,1,2019,DL-2,Kim
+    s2,A,B,1.5002,1,2019,DL\u{2010}2,Kim
+    s3,A,B,1.5003,1,2019,DL\u{2011}2,Kim
+    s4,A,B,1.5004,1,2019,DL\u{2012}2,Kim
+    s5,A,B,1.5005,1,2019,DL\u{2013}2,Kim
+    s6,A,B,1.5006,1,2019,DL\u{2212}2,Kim
+    s7,A,B,1.5007,1,2019,dl-2,Kim
+    s8,A,B,1.5008,1,2019,DL-3,Kim
+
+    """,
+  condition: "instrument != 'DL-2'\n",
+  report: """
+    Condition: instrument != 'DL-2'
+    Sections: 2 used, 6 excluded, 0 undecided
+
+    Adjusted heights
+      mark  height (m)
+      A      100.00000  held
+      B      101.50075
+
+    Cut-off groups: none
+
+    Residuals of the used sections
+      section  from  to  observed (m)  length (km)  residual (mm)
+      s7       A     B         1.5007        1.000           0.05
+      s8       A     B         1.5008        1.000          -0.05
+
+    Loop misclosures
+      loop  misclosure (0.1 mm)  length (km)  route
+         1                   -1        2.000  B [-s8] A [+s7] B
+
+    Undecided sections: none
+
+    """,
+}
+
+// Hyphens are mixed in names, former names, signs, tags and the condition.
+pub const hyphens_everywhere = Case {
+  marks: "mark,former_names\nBM\u{2011}1,\nChurch,K\u{2013}12\nMill,\n",
+  benchmarks: "mark,height_m\nBM-1,100\n",
+  sections: """
+    s\u{2010}1,BM\u{2013}1,K-12,1.5,1,2019,DL-3,Kim
+    s2,Church,Mill,\u{2212}0.5,1,2019,DL\u{2011}3,Kim
+    s3,Mill,BM-1,\u{2013}0.9994,1,2019,DL-3,Lee
+    s4,Mill,Church,0.5,1,2019,DL-2,Lee
+
+    """,
+  condition: "instrument = 'DL\u{2011}3'\n",
+  options: "--tolerance 4",
+  report: """
+    Condition: instrument = 'DL-3'
+    Sections: 3 used, 1 excluded, 0 undecided
+    Tolerance: 4.00 mm per root km
+    Over tolerance: loops 0, sections 0
+    Unchecked: sections 0, heights 0
+    Error of 1 km: 0.35 mm (redundancy 1)
+
+    Sections over tolerance: none
+
+    Adjusted heights
+      mark    height (m)  error (mm)
+      BM-1     100.00000        0.00  held
+      Church   101.49980        0.28
+      Mill     100.99960        0.28
+
+    Cut-off groups: none
+
+    Residuals of the used sections
+      section  from    to      observed (m)  length (km)  residual (mm)  misclosure (0.1 mm)  allowed (0.1 mm)  check
+      s-1      BM-1    Church        1.5000        1.000          -0.20                    6                69  ok
+      s2       Church  Mill         -0.5000        1.000          -0.20                    6                69  ok
+      s3       Mill    BM-1         -0.9994        1.000          -0.20                    6                69  ok
+
+    Loop misclosures
+      loop  misclosure (0.1 mm)  allowed (0.1 mm)  check  length (km)  route
+         1                    6                69  ok           3.000  Mill [+s3] BM-1 [+s-1] Church [+s2] Mill
+
+    Undecided sections: none
+
+    """,
+}
