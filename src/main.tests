@@ -310,7 +310,7 @@ fn draw_job(edit rng: Rng) -> Job {
     extreme_sample_from(rng.next())
   }
 
-  var names = List.filled_by(sample.fixed_heights.size, mark => "m{mark}")
+  var names = List.filled_by(sample.fixed_heights.size, mark => "m-{mark}")
   rng.shuffle(edit names)
   condition = draw_condition(edit rng, 2)
   tags = sample.rows.map(_ => draw_tags(edit rng))
@@ -471,8 +471,10 @@ fn draw_char(edit rng: Rng, property: Str) -> Char {
   Char.of(u32(code)) else panic("{code} is a character")
 }
 
-// Returns a file that reads the same, but has other kinds of space, invisible characters and
-// accents that are characters of their own. A CSV file also gets spaces around its cells.
+const hyphens: List<Char> = ['-', '\u{2010}', '\u{2011}', '\u{2012}', '\u{2013}', '\u{2212}']
+
+// Returns a file that reads the same, but has other kinds of space and hyphen, invisible characters
+// and accents that are characters of their own. A CSV file also gets spaces around its cells.
 fn disguised(edit rng: Rng, text: Str, is_csv: Bool) -> Text {
   var written = ""
   for c in text.chars {
@@ -480,6 +482,8 @@ fn disguised(edit rng: Rng, text: Str, is_csv: Bool) -> Text {
     if is_padded { written.push_char(draw_char(edit rng, "Zs")) }
     if c == ' ' {
       written.push_char(draw_char(edit rng, "Zs"))
+    } else if c == '-' {
+      written.push_char(rng.choice(hyphens) else panic("there's a choice"))
     } else {
       written.add(if rng.chance(0.5) { unicode.nfd("{c}") } else { "{c}" })
     }
