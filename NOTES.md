@@ -19,6 +19,7 @@
 13. A name, present or former, stands for at most one mark. The report is the same whichever of its mark's names a row uses.
 14. A former name never adds a mark to the report, which shows only present names.
 15. A survey with no former names gets the same report, with or without the column for them.
+16. Which of the six hyphens I type (the plain one, U+2010 to U+2013, or U+2212) never changes the report.
 
 ## Other rules
 - A condition is refused if it names something that isn't a tag, or compares different kinds, as `epoch = '2019'` does. So a typo can't leave every section undecided.
@@ -30,7 +31,7 @@
 - Names and tags are case-sensitive, and spaces around a cell are dropped. A name can't be blank, and neither can hold a control character.
 - A quoted cell can have line breaks if its column is ignored. Such a row is strict CSV, with no spaces outside its quotes.
 - A header can run over several lines too, and its columns are counted as CSV reads them. So a stray quote in it can close in a later line that has fewer commas, and if no row follows, the file is read as having none. `note,mark,height_m,"remark` is, when its only other line is `up 6",A,100,x`.
-- Text that reads the same is the same, in all four files. Any kind of space counts as a plain one, invisible characters are dropped, and an accent can be typed with its letter or after it. Joiners and variation selectors are kept after a character that isn't ASCII, since some scripts spell with them.
+- Text that reads the same is the same, in all four files. Any kind of space counts as a plain one, as each of those hyphens does, invisible characters are dropped, and an accent can be typed with its letter or after it. Joiners and variation selectors are kept after a character that isn't ASCII, since some scripts spell with them.
 - Quoted text in a condition is refused if it has a control character. With `=`, `!=`, `in` or `like`, it's also refused if it starts or ends with a space, as `'DL-2 '` does.
 - A mark, a benchmark or a section's name can't be listed twice. Two marks can have any number of sections, but a section can't start and end at one mark.
 - The marks file may have one `former_names` column, with names between semicolons. Spaces and tabs around each are dropped, and empty ones are skipped. Otherwise each is read as any name is, so a line break in the cell is refused.

@@ -26,6 +26,8 @@ If a mark was renamed, list it once, and put its old names in `former_names`, wi
 
 A benchmark's `mark` or a section's `from` or `to` can then be any of those names, in any epoch, and the report shows only the present one. Two marks can't share a name, so a former name is refused if it's also another mark's former or present name.
 
+In all four files, the hyphens and dashes U+2010, U+2011, U+2012 and U+2013 and the minus sign U+2212 count as a plain hyphen, which is what the report shows. **Other look-alikes stay different**, such as an em dash or a Cyrillic letter, and so does another case: `instrument != 'DL-2'` uses a section whose instrument is `dl-2`.
+
 A quoted note in an ignored column can run over several lines. But so that a stray quote can't swallow rows, a row or a header is refused if any line after its first has at least as many commas as the header has between its columns. Every comma on that line counts, quoted or not, so a real note with that many is refused too. The commas between the cells after a note also count, so long notes are best kept in the last column.
 
 The `--condition` file holds one condition on `epoch`, `instrument` and `observer`, such as any of these:
@@ -104,5 +106,5 @@ These are **only tested**:
 - The figures that a tolerance adds. For surveys of up to 12 marks, over the whole range of lengths, an exact solver adjusts again without each section, and gives the equivalent lengths and the errors. There's also a line and a network of 200,000 sections each.
 - That a tolerance changes nothing else in the report. The adjustment is never given it, and drawn files are run with it and without.
 - That the whole report is the same whichever of its marks' names a row uses, and the same as with no former names. Drawn files are run each way, with a tolerance and without, and so is the network of 100,000 marks, without one.
-- Reading the files, which includes finding every row in them and refusing a quote that takes in a row, and printing the report. Drawn files go through the whole command, and each printed table is compared with plain models. Files that read the same, but have other spaces, invisible characters or accents typed another way, have to give the same report.
+- Reading the files, which includes finding every row in them and refusing a quote that takes in a row, and printing the report. Drawn files go through the whole command, and each printed table is compared with plain models. Files that read the same, but have other spaces or hyphens, invisible characters or accents typed another way, have to give the same report.
 - That the program finishes without a crash.

@@ -1,20 +1,27 @@
 // Gives text one spelling, so that names and tags that read the same are equal.
 import unicode
 
-// Turns each kind of space into a plain one, drops invisible characters, and joins accents to their
-// letters. It keeps line breaks and anything else that's unsafe to print, for the caller to judge.
+// Turns each kind of space or hyphen into a plain one, drops invisible characters, and joins
+// accents to their letters. It keeps line breaks and anything else that's unsafe to print, for the
+// caller to judge.
 pub fn normalized(text: Str) -> Text {
   if text.is_ascii() { return text }
 
   var visible = "", follows_ascii = true
   for written in text.chars {
     if is_invisible(written) and (follows_ascii or not shapes_letters(written)) { continue }
-    c = if unicode.category(written) is :space_separator { ' ' } else { written }
+    c = plain_form(written)
     visible.push_char(c)
     follows_ascii = Int(c) < 128
   }
 
   unicode.nfc(visible)
+}
+
+fn plain_form(c: Char) -> Char {
+  // The hyphen, the non-breaking hyphen, the figure dash, the en dash and the minus sign.
+  if Int(c) is 0x2010..=0x2013 | 0x2212 { return '-' }
+  if unicode.category(c) is :space_separator { ' ' } else { c }
 }
 
 fn is_invisible(c: Char) -> Bool {

@@ -1,5 +1,5 @@
 test "a word keeps the characters that change how it's drawn" {
-  word = each("می\u{200c}رود", "葛\u{e0100}城", "Müller", "m²", "DL–2")
+  word = each("می\u{200c}رود", "葛\u{e0100}城", "Müller", "m²", "DL\u{2014}2")
   expect normalized(word) == word and normalized("\u{feff}{word}\u{200b}") == word
 }
 
