@@ -747,3 +747,57 @@ test "two marks can't differ only in their hyphens" with scenarios {
     expect run_command(arguments) == CommandResult { exit_code: 1, stderr }
   })
 }
+
+const two_names = """
+  section,from,to,difference_m,length_km,epoch,instrument,observer
+  s1,A,K12,1,1,2016,DL-3,Kim
+  s2,A,Church,1.05,1,2019,DL-3,Kim
+
+  """
+
+test "a slip in the header of the former names is refused" with scenarios {
+  heading = each("Former_names", "Former names", "former names", "\"former_names\n\"")
+  with_tool(() => {
+    write_file("m.csv", "mark,{heading}\nA,\nChurch,K12\nK12,\n")
+    write_file("b.csv", "mark,height_m\nA,100\n")
+    write_file("s.csv", two_names)
+    stderr = "adjust: m.csv: column 2 of the header should be spelled former_names\n"
+    expect run_command(arguments) == CommandResult { exit_code: 1, stderr }
+  })
+}
+
+const report_on_two_names = """
+  Condition: true
+  Sections: 2 used, 0 excluded, 0 undecided
+
+  Adjusted heights
+    mark    height (m)
+    A        100.00000  held
+    Church   101.02500
+
+  Cut-off groups: none
+
+  Residuals of the used sections
+    section  from  to      observed (m)  length (km)  residual (mm)
+    s1       A     Church        1.0000        1.000          25.00
+    s2       A     Church        1.0500        1.000         -25.00
+
+  Loop misclosures
+    loop  misclosure (0.1 mm)  length (km)  route
+       1                 -500        2.000  Church [-s2] A [+s1] Church
+
+  Undecided sections: none
+
+  """
+
+test "spaces around former_names, other columns and other files' headers aren't slips"
+    with scenarios {
+  with_tool(() => {
+    write_file("m.csv", "mark, former_names ,former owner\nA,,\nChurch,K12,Parish\n")
+    write_file("b.csv", "mark,height_m,formername\nA,100,x\n")
+    noted = two_names.replace("observer", "observer,Former names").replace("Kim", "Kim,x")
+    write_file("s.csv", noted)
+    write_file("c.txt", "true\n")
+    expect run_command(arguments) == CommandResult { stdout: report_on_two_names }
+  })
+}
