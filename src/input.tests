@@ -335,3 +335,48 @@ test "a marks file is refused exactly when two of its rows share a name" (seed: 
     }
   }
 }
+
+const fillers: List<Text> = ["_", " ", "\t", "-", "(", "2", ",", "\"", "\u{e9}"]
+
+// Spells the word in any case, with any of these around and between its letters.
+fn heading_from(edit rng: Rng, word: Str, between: [Text]) -> Text {
+  var heading = ""
+  for letter in word.chars {
+    if rng.chance(0.1) { heading.add(pick(edit rng, between)) }
+    heading.add(if rng.chance(0.1) { "{letter}".upper_ascii() } else { "{letter}" })
+  }
+
+  if rng.chance(0.3) { heading + pick(edit rng, between) } else { heading }
+}
+
+// Returns a marks file with these columns in any order, where all but `mark` say that A was K.
+fn marks_headed(edit rng: Rng, take headings: List<Text>) -> Text {
+  rng.shuffle(edit headings)
+  cells = headings.map(heading => if heading == "mark" { "A" } else { "K" })
+  "{headings.map(heading => written(edit rng, heading, false)).join(",")}\n{cells.join(",")}\n"
+}
+
+test "a column that spells former names is read or refused, and never ignored" (seed: u64) {
+  var rng = random.new(seed)
+  for _ in 0..100 {
+    word = pick(edit rng, ["former_names", "formernames", "formername"])
+    heading = heading_from(edit rng, word, fillers + ["\n", "\r\n", "\r"])
+    others = ["mark", "note", "former_names"].filter(_ => rng.chance(0.7)).map(name => "{name}")
+    marks = marks_headed(edit rng, others + [heading])
+    answer = mark_meant_by("K", marks)
+    if heading.trim_chars(ascii_set(" \t")) != "former_names" {
+      expect (marks, answer.ends_with("should be spelled former_names")) == (marks, true)
+    } else if others.has("mark") and not others.has("former_names") {
+      expect (marks, answer) == (marks, "A")
+    }
+  }
+}
+
+test "a column that spells anything else is ignored" (seed: u64) {
+  var rng = random.new(seed)
+  for _ in 0..100 {
+    word = pick(edit rng, ["former", "names", "formernam", "formernamess", "myformernames"])
+    marks = marks_headed(edit rng, ["mark", heading_from(edit rng, word, fillers)])
+    expect (marks, mark_meant_by("K", marks)) == (marks, "there's no mark called K")
+  }
+}
