@@ -26,6 +26,8 @@ If a mark was renamed, list it once, and put its old names in `former_names`, wi
 
 A benchmark's `mark` or a section's `from` or `to` can then be any of those names, in any epoch, and the report shows only the present one. Two marks can't share a name, so a former name is refused if it's also another mark's former or present name.
 
+So that a slip can't turn that column off, the marks file is refused if a column's name isn't `former_names`, but its ASCII letters alone, in any case, spell `formernames` or `formername`. That covers `Former names`, and a quoted name that ends in a line break, even if the right column is there too. Spaces around a name are dropped first. Any other slip, such as `fromer_names`, is still ignored as another column.
+
 In all four files, the hyphens and dashes U+2010, U+2011, U+2012 and U+2013 and the minus sign U+2212 count as a plain hyphen, which is what the report shows. **Other look-alikes stay different**, such as an em dash or a Cyrillic letter, and so does another case: `instrument != 'DL-2'` uses a section whose instrument is `dl-2`.
 
 A quoted note in an ignored column can run over several lines. But so that a stray quote can't swallow rows, a row or a header is refused if any line after its first has at least as many commas as the header has between its columns. Every comma on that line counts, quoted or not, so a real note with that many is refused too. The commas between the cells after a note also count, so long notes are best kept in the last column.

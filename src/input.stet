@@ -115,6 +115,12 @@ fn each_row<Row: csv.Csv + Owned>(file: Str, add: fn(Row) fails survey.Refusal) 
   {
     for line in text.lines() {
       outcome = read_line(edit reader, line)
+
+      // This is first, since a line break in a heading can also break the rule on later lines.
+      if not has_header {
+        check_former_names_heading(reader.names, csv.column_names<Row>())
+      }
+
       if not reader.is_mid_row() { check_later_lines(reader) }
       match outcome {
         :row => add(reader.decode<Row>(options))
@@ -179,6 +185,18 @@ fn check_header(names: [Text], columns: [Text]) {
 
     if count > 1 {
       fail BadInput { message: "the header has {count} columns called {column}" }
+    }
+  }
+}
+
+// The column is optional, so with a slip in its heading it would be ignored like any other.
+fn check_former_names_heading(names: [Text], columns: [Text]) {
+  if not columns.has("former_names") { return }
+  for index, name in names {
+    letters = name.bytes.filter(byte => byte.is_letter()).lower_ascii()
+    is_meant = letters == "formernames" or letters == "formername"
+    if is_meant and name.trim_chars(padding) != "former_names" {
+      fail BadInput { message: "column {index + 1} of the header should be spelled former_names" }
     }
   }
 }

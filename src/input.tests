@@ -202,7 +202,7 @@ fn blames_quote(problem: BadInput, line: Int) -> Bool {
 }
 
 fn written(edit rng: Rng, cell: Str, is_padded: Bool) -> Text {
-  is_quoted = cell.has(',') or cell.has('"') or cell.has('\n') or rng.chance(0.25)
+  is_quoted = cell.find_in(ascii_set(",\"\r\n")) is not none or rng.chance(0.25)
   text = if is_quoted { "\"{cell.replace("\"", "\"\"")}\"" } else { cell }
   if not is_padded { return text }
   pick(edit rng, spaces) + text + pick(edit rng, spaces)
@@ -365,7 +365,9 @@ test "a column that spells former names is read or refused, and never ignored" (
     marks = marks_headed(edit rng, others + [heading])
     answer = mark_meant_by("K", marks)
     if heading.trim_chars(ascii_set(" \t")) != "former_names" {
-      expect (marks, answer.ends_with("should be spelled former_names")) == (marks, true)
+      if not answer.ends_with("should be spelled former_names") {
+        panic("{answer} is the wrong answer for {marks}")
+      }
     } else if others.has("mark") and not others.has("former_names") {
       expect (marks, answer) == (marks, "A")
     }
