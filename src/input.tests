@@ -84,6 +84,30 @@ test "a bad row is refused, with its line" {
     == "a row has a different number of cells than the header, on line 2"
 }
 
+test "a number can have any exponent, and its value has the same limits" {
+  for number in ["1.2E+00", "1e5", "1e-0004", "0.00001e+00000000000000000000001"] {
+    expect section_problem("s,A,B,{number},{number},,,\n") == "accepted"
+  }
+
+  expect section_problem("s,A,B,0e99999999999999999999,1,,,\n") == "accepted"
+  for number in [
+    "1.23456E+00", "1e-5", "1e99999999999999999999", "1e-99999999999999999999", "1e", "1e+", "e1",
+    "1e1.0", "1e+-1", "1e 1",
+  ] {
+    expect section_problem("s,A,B,{number},1,,,\n")
+      == "difference_m: must be a number with at most 4 decimal places, on line 2"
+  }
+
+  expect section_problem("s,A,B,-1.000000001E+05,1,,,\n")
+    == "difference_m: must be -100000 to 100000, on line 2"
+  expect section_problem("s,A,B,1,1.2345678E+00,,,\n")
+    == "length_km: must be a number with at most 6 decimal places, on line 2"
+  for length in ["0E+00", "-1E+00", "1.00000000001E+05"] {
+    expect section_problem("s,A,B,1,{length},,,\n")
+      == "length_km: must be more than 0 and at most 100000, on line 2"
+  }
+}
+
 // Returns the present name of the mark that `name` stands for, or else what's wrong.
 fn mark_meant_by(name: Str, marks: Str) -> Text {
   var survey = Survey.new()

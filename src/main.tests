@@ -801,3 +801,7 @@ test "spaces around former_names, other columns and other files' headers aren't 
     expect run_command(arguments) == CommandResult { stdout: report_on_two_names }
   })
 }
+
+test "the worked case for exponents gives its report" with scenarios {
+  expect_report(notation_cases.exponents)
+}

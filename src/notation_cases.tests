@@ -87,3 +87,40 @@ pub const hyphens_everywhere = Case {
 
     """,
 }
+
+// A height, differences and lengths as a spreadsheet writes them.
+pub const exponents = Case {
+  marks: "mark\nA\nB\nC\n",
+  benchmarks: "mark,height_m\nA,1.002345E+02\n",
+  sections: """
+    s1,A,B,1.2E+00,1E+00,2019,DL-3,Kim
+    s2,B,C,-1.25e1,2.00E+00,2019,DL-3,Kim
+    s3,C,A,1.13008E1,1e0,2019,DL-3,Kim
+
+    """,
+  report: """
+    Condition: true
+    Sections: 3 used, 0 excluded, 0 undecided
+
+    Adjusted heights
+      mark  height (m)
+      A      100.23450  held
+      B      101.43430
+      C       88.93390
+
+    Cut-off groups: none
+
+    Residuals of the used sections
+      section  from  to  observed (m)  length (km)  residual (mm)
+      s1       A     B         1.2000        1.000          -0.20
+      s2       B     C       -12.5000        2.000          -0.40
+      s3       C     A        11.3008        1.000          -0.20
+
+    Loop misclosures
+      loop  misclosure (0.1 mm)  length (km)  route
+         1                    8        4.000  C [+s3] A [+s1] B [+s2] C
+
+    Undecided sections: none
+
+    """,
+}
