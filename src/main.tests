@@ -805,3 +805,45 @@ test "spaces around former_names, other columns and other files' headers aren't 
 test "the worked case for exponents gives its report" with scenarios {
   expect_report(notation_cases.exponents)
 }
+
+// Writes the same number with its point moved, and an exponent that makes up for that.
+fn with_exponent(edit rng: Rng, number: Str) -> Text {
+  (whole, fraction) = number.trim_prefix("-").cut('.')
+  zeros = "0".repeat(if rng.chance(0.1) { 1200 } else { rng.below(3) })
+  digits = zeros + whole + (fraction else "") + zeros
+  point = rng.below(digits.size + 1)
+  exponent = zeros.size + whole.size - point
+
+  var text = if number.starts_with("-") { "-" } else { "" }
+  text.add(if point < digits.size { "{digits[..point]}.{digits[point..]}" } else { digits })
+  text.add(if rng.chance(0.5) { "e" } else { "E" })
+  text.add(if exponent < 0 { "-" } else if rng.chance(0.5) { "+" } else { "" })
+  text + exponent.abs().zero_pad(rng.below(6))
+}
+
+test "writing the numbers with exponents doesn't change the report" (
+  seed: u64,
+  tolerance: Tolerance,
+) with scenarios {
+  var rng = random.new(seed)
+  job = draw_job(edit rng)
+  with_tool(() => {
+    job.write_files(edit rng)
+    plain = run_command("{arguments} --tolerance {tolerance}")
+    for path in ["b.csv", "s.csv"] {
+      text = read_file(path) else panic("the job wrote it")
+      var rows = text.lines().map(line => line.split(',').map(cell => "{cell}"))
+      for column, heading in copy rows[0] {
+        if heading is not "height_m" | "difference_m" | "length_km" | "epoch" { continue }
+        for edit row in rows[1..] {
+          if not row[column].is_empty() { row[column] = with_exponent(edit rng, row[column]) }
+        }
+      }
+
+      write_file(path, rows.map(row => row.join(",")).join("\n"))
+    }
+
+    outcome = run_command("{arguments} --tolerance {with_exponent(edit rng, "{tolerance}")}")
+    expect plain.exit_code == 0 and outcome == plain
+  })
+}
