@@ -19,7 +19,7 @@
 13. A name, present or former, stands for at most one mark. The report is the same whichever of its mark's names a row uses.
 14. A former name never adds a mark to the report, which shows only present names.
 15. A survey with no former names gets the same report, with or without the column for them.
-16. Which of the six hyphens I type (the plain one, U+2010 to U+2013, or U+2212) never changes the report.
+16. Which of the six hyphens I type (the plain one, U+2010 to U+2013, or U+2212) never changes the report. Nor does whether I write a number with an exponent.
 
 ## Other rules
 - A condition is refused if it names something that isn't a tag, or compares different kinds, as `epoch = '2019'` does. So a typo can't leave every section undecided.
@@ -41,13 +41,14 @@
 - Every row has to be valid, even one that the condition would exclude. The first mistake stops the run, and no report is printed.
 - A file needn't end with a line break. So one that's cut short inside its last cell is read as it stands, and `DL-2` could be read as `DL`.
 - A difference that's finer than 0.1 mm is refused, and never rounded, so that a misclosure is the sum of the differences in the file.
+- An exponent is `e` or `E`, an optional sign, and any number of digits. The limits on a number are on its value. The `Condition:` line shows a number in the condition as it was written.
 - A benchmark's height or a difference is within ±100,000 m, though an adjusted height needn't be. A length is above 0 and at most 100,000 km, with at most six decimal places.
 - Heights are rounded to 0.01 mm, and residuals are worked out from the rounded heights, so they close every loop exactly.
 - Marks and sections are reported in the order of their files, and groups in the order of their first marks. Excluded sections are only counted.
 - The loops are one independent set, of which every other loop is a combination. They tend to be small, but needn't be the smallest, and may change if the files' rows are reordered.
 - A line between two benchmarks isn't a loop, and isn't listed as one. Its disagreement shows in its residuals, and with a tolerance, in its sections' misclosures.
 - A loop is adjusted however badly it closes. If it misses by a million kilometers or more, its heights can be wrong with no warning: by 0.16 mm at 10 million km, and 11 mm at 100 million km.
-- A tolerance K is above 0 and at most 1000 mm per root km, with at most two decimal places. It's read as the files' numbers are, so `2.500` is 2.50. An allowance is K × √length, in whole tenths of a millimeter, and at least 1.
+- A tolerance K is above 0 and at most 1000 mm per root km, with at most two decimal places. It's read as the files' numbers are, so `2.500` is 2.50, but with a plain hyphen and at most three digits of exponent. An allowance is K × √length, in whole tenths of a millimeter, and at least 1.
 - A section's misclosure is its observed difference minus the one that an adjustment without it would give. Its allowance is for its own length plus the equivalent length between its marks without it, with all benchmarks as one point.
 - A section is `unchecked` if leaving it out would make one more cut-off group. Loops and sections in cut-off groups are checked, but don't count toward the error of 1 km.
 - The sections that are over are listed worst first, by the size of the misclosure shown divided by the allowance shown, with ties in file order. They're still used, and the exit code is still 0.

@@ -16,7 +16,7 @@ Three are CSV, with a header. Columns can be in any order, and others are ignore
 | `--benchmarks` | `mark`, `height_m` |
 | `--sections` | `section` (its name), `from`, `to`, `difference_m`, `length_km`, `epoch`, `instrument`, `observer` |
 
-`difference_m` is the height of `to` minus that of `from`. Heights and differences have at most four decimal places. `epoch` is a number, such as 2019 or 2019.5. Leave a tag blank if it wasn't recorded.
+`difference_m` is the height of `to` minus that of `from`. A number can have any exponent, as in `1.2E+00`. A height's or a difference's value has at most four decimal places, so `1.23456E+00` is refused. `epoch` is a number, such as 2019 or 2019.5. Leave a tag blank if it wasn't recorded.
 
 If a mark was renamed, list it once, and put its old names in `former_names`, with semicolons between them:
 
@@ -108,5 +108,5 @@ These are **only tested**:
 - The figures that a tolerance adds. For surveys of up to 12 marks, over the whole range of lengths, an exact solver adjusts again without each section, and gives the equivalent lengths and the errors. There's also a line and a network of 200,000 sections each.
 - That a tolerance changes nothing else in the report. The adjustment is never given it, and drawn files are run with it and without.
 - That the whole report is the same whichever of its marks' names a row uses, and the same as with no former names. Drawn files are run each way, with a tolerance and without, and so is the network of 100,000 marks, without one.
-- Reading the files, which includes finding every row in them and refusing a quote that takes in a row, and printing the report. Drawn files go through the whole command, and each printed table is compared with plain models. Files that read the same, but have other spaces or hyphens, invisible characters or accents typed another way, have to give the same report.
+- Reading the files, which includes finding every row in them and refusing a quote that takes in a row, and printing the report. Drawn files go through the whole command, and each printed table is compared with plain models. Files that read the same, but have other spaces or hyphens, invisible characters or accents typed another way, or numbers with exponents, have to give the same report.
 - That the program finishes without a crash.

@@ -2,7 +2,7 @@
 import csv
 import decimal
 import ./spelling
-import ./survey { Height, Length, Section, Survey, Tags }
+import ./survey { Height, Kilometers, Length, Meters, Section, Survey, Tags }
 
 // A control character can't be shown, so two such names could look alike in the report.
 fn is_printable(name: Str) -> Bool { not name.char_list().any(c => c.is_unsafe_to_print()) }
@@ -21,15 +21,35 @@ fn names_in(cell: Str) -> List<Str> {
 
 type Epoch = Text where decimal.Unbounded.read(it) is not none, "must be a number, such as 2019.5"
 
+// Numbers are decoded as text, since csv refuses a Decimal whose exponent isn't negative.
+type HeightCell = Text
+  where not it.is_empty(), "is empty, but must be a number with at most 4 decimal places",
+    number_in<Meters>(it) is not none, "must be a number with at most 4 decimal places",
+    height_in(it) is not none, "must be -100000 to 100000"
+
+type LengthCell = Text
+  where not it.is_empty(), "is empty, but must be a number with at most 6 decimal places",
+    number_in<Kilometers>(it) is not none, "must be a number with at most 6 decimal places",
+    length_in(it) is not none, "must be more than 0 and at most 100000"
+
+fn height_in(cell: Str) -> Height? { Height.of(try number_in<Meters>(cell)) }
+
+fn length_in(cell: Str) -> Length? { Length.of(try number_in<Kilometers>(cell)) }
+
+// Never rounds. `D.read` is the quicker way, but only takes three digits of exponent.
+fn number_in<D: Decimal>(cell: Str) -> D? {
+  D.read(cell) else (try decimal.Unbounded.read(cell)).to<D>()
+}
+
 data MarkRow { mark: Name, former_names: Names = "" }
-data BenchmarkRow { mark: Name, height_m: Height }
+data BenchmarkRow { mark: Name, height_m: HeightCell }
 
 data SectionRow {
   section: Name,
   from: Name,
   to: Name,
-  difference_m: Height,
-  length_km: Length,
+  difference_m: HeightCell,
+  length_km: LengthCell,
   epoch: Epoch?,
   instrument: Name?,
   observer: Name?,
@@ -74,9 +94,11 @@ fn add_mark_row(edit survey: Survey, name: Str, former_names: [Str]) {
 
 fn BenchmarkRow.add_to(self, edit survey: Survey) {
   claim succeeds == (old survey).accepts_benchmark(@mark)
-  claim if succeeds { survey.adds_benchmark(old survey, @mark, @height_m) }
+  claim if succeeds {
+    height_in(@height_m) is some(given) and survey.adds_benchmark(old survey, @mark, given)
+  }
 
-  survey.add_benchmark(@mark, @height_m)
+  survey.add_benchmark(@mark, height_in(@height_m) else panic("a HeightCell has a height"))
 }
 
 fn SectionRow.add_to(self, edit survey: Survey) {
@@ -84,8 +106,8 @@ fn SectionRow.add_to(self, edit survey: Survey) {
   claim if succeeds {
     survey.sections.by_id.values.last() is some(stored)
       and survey.adds_section(old survey, @section, @from, @to, stored)
-      and stored.difference == @difference_m
-      and stored.length == @length_km
+      and stored.difference == height_in(@difference_m)
+      and stored.length == length_in(@length_km)
       and stored.tags.instrument == @instrument
       and stored.tags.observer == @observer
       and if @epoch is some(year) {
@@ -97,7 +119,9 @@ fn SectionRow.add_to(self, edit survey: Survey) {
 
   epoch = if @epoch is some(year) { decimal.Unbounded.read(year) } else { none }
   tags = Tags { epoch, instrument: @instrument, observer: @observer }
-  section = Section { difference: @difference_m, length: @length_km, tags }
+  difference = height_in(@difference_m) else panic("a HeightCell has a height")
+  length = length_in(@length_km) else panic("a LengthCell has a length")
+  section = Section { difference, length, tags }
   survey.add_section(@section, @from, @to, section)
 }
 

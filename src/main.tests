@@ -836,14 +836,15 @@ test "writing the numbers with exponents doesn't change the report" (
       for column, heading in copy rows[0] {
         if heading is not "height_m" | "difference_m" | "length_km" | "epoch" { continue }
         for edit row in rows[1..] {
-          if not row[column].is_empty() { row[column] = with_exponent(edit rng, row[column]) }
+          if row[column].is_empty() or row[column].has('e') { continue }  // An epoch may have one.
+          row[column] = with_exponent(edit rng, row[column])
         }
       }
 
       write_file(path, rows.map(row => row.join(",")).join("\n"))
     }
 
-    outcome = run_command("{arguments} --tolerance {with_exponent(edit rng, "{tolerance}")}")
+    outcome = run_command("{arguments} --tolerance {tolerance.units}E-02")
     expect plain.exit_code == 0 and outcome == plain
   })
 }
