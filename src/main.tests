@@ -848,3 +848,30 @@ test "writing the numbers with exponents doesn't change the report" (
     expect plain.exit_code == 0 and outcome == plain
   })
 }
+
+// B is exactly halfway between two hundredths of a millimeter, and so is each mark beyond it.
+test "a spur has no residuals, whichever way its first mark is rounded" with scenarios {
+  options = each("", "--tolerance 4")
+  with_tool(() => {
+    write_file("m.csv", "mark\nA\nB\nC\nD\nE\n")
+    write_file("b.csv", "mark,height_m\nA,947.5958\n")
+    write_file(
+      "s.csv",
+      """
+        {sections.lines()[0]}
+        s1,A,B,1.8504,1,,,
+        s2,A,B,1.8505,3,,,
+        s3,B,C,5.9587,0.909,,,
+        s4,C,D,9.8171,1.642,,,
+        s5,D,E,-3.1035,1.816,,,
+        """,
+    )
+    write_file("c.txt", "true")
+    printed = run_command("{arguments} {options}").stdout
+    expect printed_rows(printed, "Residuals")[2..].map(row => row[5]) == ["0.00", "0.00", "0.00"]
+
+    heights = printed_rows(printed, "Adjusted")[1..].map(row => row[1])
+    expect heights == ["949.44622", "955.40492", "965.22202", "962.11852"]
+      or heights == ["949.44623", "955.40493", "965.22203", "962.11853"]
+  })
+}
