@@ -71,6 +71,13 @@ pub fn adjust(survey: Survey, condition: Condition) -> Adjustment {
     }
   }
 
+  // A section that nothing checks is never corrected, in a cut-off group too.
+  claim every index, residual in result.residuals {
+    if result.network.needs_link(Parts.of(result.network).held_heights(result.network), index) {
+      residual == 0
+    }
+  }
+
   // The residuals meet the conditions for least squares. This is checked on every call.
   claim is_balanced(result.network, result.residuals)
 

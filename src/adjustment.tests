@@ -1,6 +1,6 @@
 // Compares the adjustment of generated surveys with the slow models in samples.tests.
 import random
-import ./samples { Row, Sample, extreme_sample_from, rounding, sample_from }
+import ./samples { Row, Sample, extreme_sample_from, halfway_sample_from, rounding, sample_from }
 import ./survey { Height, Kilometers, Meters }
 
 test "a section is used exactly when the condition is true for it" {
@@ -38,6 +38,15 @@ test "the heights and residuals are those of the normal equations" {
 
 test "the heights and residuals are the exact solution's, at any length or height" (seed: u64) {
   sample = extreme_sample_from(seed)
+  sample.expect_solution(sample.exact_heights())
+}
+
+test "a section that nothing checks isn't corrected, and each height is still the nearest" {
+  sample = halfway_sample_from(u64(each(0..200)))
+  for index, residual in sample.adjusted().residuals {
+    if sample.is_unchecked_row(index) { expect residual == 0 }
+  }
+
   sample.expect_solution(sample.exact_heights())
 }
 

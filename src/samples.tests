@@ -63,6 +63,30 @@ fn extreme_height(edit rng: random.Rng) -> Meters {
   Meters.units(if rng.chance(0.5) { size } else { -size })
 }
 
+// Makes a survey whose marks are often exactly halfway between two hundredths of a millimeter. Each
+// mark hangs from an earlier one, by one section or by two that disagree, or else starts a new part.
+pub fn halfway_sample_from(seed: u64) -> Sample {
+  var rng = random.new(seed), sample = Sample { fixed_heights: [], rows: [] }
+  for mark in 0..12 {
+    starts_part = mark == 0 or rng.chance(0.1)
+    height = Meters.units(rng.below(20_000_000))
+    sample.fixed_heights.push(if starts_part and rng.chance(0.7) { height } else { none })
+    if starts_part { continue }
+
+    earlier = rng.below(mark)
+    (from, to) = if rng.chance(0.5) { (earlier, mark) } else { (mark, earlier) }
+    difference = Meters.units(rng.below(200_000) - 100_000)
+    length = Kilometers.units(1000 * (1 + rng.below(3000)))
+    sample.rows.push(Row { from, to, difference, length })
+    if rng.chance(0.3) {
+      sample.rows.push(Row { from, to, difference: difference + 0.0001, length: length * (2 + rng.below(3)) })
+    }
+  }
+
+  rng.shuffle(edit sample.rows)
+  sample
+}
+
 // Runs the real adjustment on the sample.
 pub fn Sample.adjusted(self) -> Adjustment {
   var survey = Survey.new()
