@@ -20,6 +20,7 @@
 14. A former name never adds a mark to the report, which shows only present names.
 15. A survey with no former names gets the same report, with or without the column for them.
 16. Which of the six hyphens I type (the plain one, U+2010 to U+2013, or U+2212) never changes the report. Nor does whether I write a number with an exponent.
+17. A section that nothing checks is never corrected. Any section that a tolerance would call `unchecked` has a residual of exactly 0.00, with a tolerance or without, and in a cut-off group too.
 
 ## Other rules
 - A condition is refused if it names something that isn't a tag, or compares different kinds, as `epoch = '2019'` does. So a typo can't leave every section undecided.
@@ -43,7 +44,7 @@
 - A difference that's finer than 0.1 mm is refused, and never rounded, so that a misclosure is the sum of the differences in the file.
 - An exponent is `e` or `E`, an optional sign, and any number of digits. The limits on a number are on its value. The `Condition:` line shows a number in the condition as it was written.
 - A benchmark's height or a difference is within ±100,000 m, though an adjusted height needn't be. A length is above 0 and at most 100,000 km, with at most six decimal places.
-- Heights are rounded to 0.01 mm, and residuals are worked out from the rounded heights, so they close every loop exactly.
+- Heights are rounded to the nearest 0.01 mm, and residuals are worked out from the rounded heights, so they close every loop exactly. An exact half may go either way, but both ends of an unchecked section go the same way.
 - Marks and sections are reported in the order of their files, and groups in the order of their first marks. Excluded sections are only counted.
 - The loops are one independent set, of which every other loop is a combination. They tend to be small, but needn't be the smallest, and may change if the files' rows are reordered.
 - A line between two benchmarks isn't a loop, and isn't listed as one. Its disagreement shows in its residuals, and with a tolerance, in its sections' misclosures.

@@ -85,6 +85,7 @@ These are **proved** of the results, whenever the adjustment finishes:
 - A section is used, once, exactly when the program evaluates the condition to true for it, and is undecided exactly when that gives no answer. Reading and evaluating the condition are only tested.
 - A benchmark keeps its height.
 - Where a section's marks have heights, its difference plus its residual is exactly the difference of those heights.
+- A section that nothing checks has a residual of exactly 0, in a cut-off group too. Those are the sections that a tolerance calls unchecked.
 - Each listed loop follows used sections back to its start, without repeating a section or a mark, and its misclosure is the sum of their signed differences.
 - The listed loops are a full independent set. Each has a section that's in none before it, and their number is the used sections, minus the marks, plus the connected parts. Any other loop is a combination of them, and isn't listed.
 - The residuals cancel the misclosure of every loop exactly, in a cut-off group too, and even of a loop that isn't listed.

@@ -1,5 +1,6 @@
 // Works out everything that the report shows.
 import ./balance { is_balanced }
+import ./bridges { carry_across_bridges }
 import ./condition { Condition, Verdict }
 import ./least_squares
 import ./loops { Loop, are_independent, find_loops, levels_close_loops }
@@ -124,5 +125,12 @@ fn levels_of(network: Network, parts: Parts) -> List<FineMeters> {
     if fixed is some(height) { result[mark].units == 10 * height.units }
   }
 
-  least_squares.solve(parts.held_heights(network), network.links)
+  claim every index, link in network.links {
+    if network.needs_link(parts.held_heights(network), index) { link.is_uncorrected(result) }
+  }
+
+  held = parts.held_heights(network)
+  var levels = least_squares.solve(held, network.links)
+  carry_across_bridges(edit levels, network, held)
+  levels
 }

@@ -2,11 +2,12 @@
 part proofs/bridges
 
 import ./network { Hops, Network }
-import ./survey { Height }
+import ./survey { FineMeters, Height, fine }
 
 pub data Bridges {
   is_bridge: List<Bool>,  // one for each link
   is_beyond: List<Bool>,  // for each mark, whether a bridge lies between it and the held marks
+  crossings: List<Lead>,  // each bridge and its far mark, outward from the held marks
 }
 
 // A depth-first search from all the held marks, as if they were one. A mark's branch is the mark
@@ -18,7 +19,7 @@ type Tree {
 }
 
 // A mark that the search could go to next, and the link that leads there.
-type Lead { link: Size, mark: Size }
+pub data Lead { link: Size, mark: Size }
 
 // Every connected part needs at least one held mark.
 pub fn Bridges.of(network: Network, held: [Height?]) -> Bridges {
@@ -29,20 +30,63 @@ pub fn Bridges.of(network: Network, held: [Height?]) -> Bridges {
     is_beyond == network.rests_on_one_link(held, mark)
   }
 
+  claim cross_outward(result.crossings, network, held)
+  claim every link, is_bridge in result.is_bridge {
+    if is_bridge {
+      any crossing in result.crossings { crossing.link == link }
+    }
+  }
+
   tree = Tree.of(network, held)
   lowest = tree.lowest_ranks(network)
   var is_bridge = List.filled(network.links.size, false)
   var is_beyond = List.filled(network.mark_count(), false)
+  var crossings = List<Lead>()
   for at, mark in tree.order {
     invariant tree.has_marked(network, lowest, is_bridge, is_beyond, at)
+    invariant cross_outward(crossings, network, held)
+    invariant every crossing in crossings {
+      tree.ranks[crossing.start(network)] < tree.ranks[crossing.mark] <= at
+    }
+
+    invariant every index, marked in is_bridge {
+      if marked {
+        any crossing in crossings { crossing.link == index }
+      }
+    }
 
     link = tree.ways_in[mark] else panic("the mark was found by a link")
     is_bridge[link] = lowest[mark] >= tree.ranks[mark]
     is_beyond[mark] = is_bridge[link] or is_beyond[network.links[link].other_end(mark)]
+    if is_bridge[link] { crossings.push(Lead { link, mark }) }
   }
 
   proof marks_are_right(tree, network, held, lowest, is_bridge, is_beyond)
-  Bridges { is_bridge, is_beyond }
+  Bridges { is_bridge, is_beyond, crossings }
+}
+
+// Puts each bridge's far mark exactly the observed difference from its near one, as least squares
+// does. The two are then rounded the same way, even at an exact half. No other mark is moved with
+// them, since it may not be at a half itself.
+pub fn carry_across_bridges(edit levels: List<FineMeters>, network: Network, held: [Height?]) {
+  proved require held.size == network.mark_count() and levels.size == held.size
+  claim levels.size == held.size
+  claim every mark, height in held { height is none or levels[mark] == (old levels)[mark] }
+  claim every index, link in network.links {
+    if network.needs_link(held, index) { link.is_uncorrected(levels) }
+  }
+
+  crossings = Bridges.of(network, held).crossings
+  for at, crossing in crossings {
+    invariant every done in crossings[..at] { network.links[done.link].is_uncorrected(levels) }
+
+    link = network.links[crossing.link]
+    if crossing.mark == link.to {
+      levels[link.to] = levels[link.from] + fine(link.difference)
+    } else {
+      levels[link.from] = levels[link.to] - fine(link.difference)
+    }
+  }
 }
 
 fn Tree.of(network: Network, held: [Height?]) -> Tree {

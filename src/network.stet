@@ -13,6 +13,13 @@ pub fn Link.other_end(self, mark: Size) -> Size {
 
 pub spec fn Link.touches(self, mark: Int) -> Bool { @from == mark or @to == mark }
 
+// Whether its marks' levels differ by just what was observed.
+pub spec fn Link.is_uncorrected(self, levels: [FineMeters]) -> Bool {
+  @from < levels.size
+    and @to < levels.size
+    and levels[@to].units - levels[@from].units == 10 * @difference.units
+}
+
 pub type Network {
   pub readonly fixed_heights: List<Height?>,
   pub readonly links: List<Link>,

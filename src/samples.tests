@@ -64,7 +64,8 @@ fn extreme_height(edit rng: random.Rng) -> Meters {
 }
 
 // Makes a survey whose marks are often exactly halfway between two hundredths of a millimeter. Each
-// mark hangs from an earlier one, by one section or by two that disagree, or else starts a new part.
+// mark hangs from an earlier one, by one section or by two that disagree, or else starts a new
+// part.
 pub fn halfway_sample_from(seed: u64) -> Sample {
   var rng = random.new(seed), sample = Sample { fixed_heights: [], rows: [] }
   for mark in 0..12 {
@@ -79,7 +80,12 @@ pub fn halfway_sample_from(seed: u64) -> Sample {
     length = Kilometers.units(1000 * (1 + rng.below(3000)))
     sample.rows.push(Row { from, to, difference, length })
     if rng.chance(0.3) {
-      sample.rows.push(Row { from, to, difference: difference + 0.0001, length: length * (2 + rng.below(3)) })
+      sample.rows.push(Row {
+        from,
+        to,
+        difference: difference + 0.0001,
+        length: length * (2 + rng.below(3)),
+      })
     }
   }
 

@@ -7,6 +7,18 @@ spec fn Lead.is_on(self, network: Network) -> Bool {
 
 spec fn Lead.start(self, network: Network) -> Size { network.links[@link].other_end(@mark) }
 
+// Whether each crossing comes to a mark that isn't held, and that no earlier one touches.
+spec fn cross_outward(crossings: [Lead], network: Network, held: [Height?]) -> Bool {
+  (every crossing in crossings {
+    crossing.is_on(network) and crossing.mark < held.size and held[crossing.mark] is none
+  })
+    and every later, crossing in crossings {
+      every earlier in 0..later {
+        not network.links[crossings[earlier].link].touches(crossing.mark)
+      }
+    }
+}
+
 spec fn has_lead(leads: [Lead], link: Int, mark: Int) -> Bool {
   any lead in leads { lead.link == link and lead.mark == mark }
 }
