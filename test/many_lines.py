@@ -1,0 +1,64 @@
+#!/usr/bin/env python3
+"""Times surveys of 200,000 sections in which many lines meet at one mark, and checks their loops."""
+import math
+import os
+import resource
+import subprocess
+
+
+def sections_of(lines):
+    """Takes (from, to, count of sections) for each line, and returns each section's two marks."""
+    sections = []
+    for n, (start, end, count) in enumerate(lines):
+        path = [start, *(f"P{n}_{step}" for step in range(1, count)), end]
+        sections += zip(path, path[1:])
+    return sections
+
+
+def adjust(sections, benchmarks, options, limit):
+    """Returns the seconds of CPU time that the program took, and the sizes of its loops."""
+    files = {
+        "marks": ["mark", *dict.fromkeys(mark for pair in sections for mark in pair)],
+        "benchmarks": ["mark,height_m", *(f"{mark},100" for mark in benchmarks)],
+        "sections": ["section,from,to,difference_m,length_km,epoch,instrument,observer"]
+        + [f"s{n},{a},{b},0.0001,0.1,2020,DL-3,Kim" for n, (a, b) in enumerate(sections)],
+        "condition": ["true"],
+    }
+    command = [os.environ["PROGRAM"], *options]
+    for name, lines in files.items():
+        with open(name, "w") as file:
+            file.write("\n".join(lines) + "\n")
+        command += [f"--{name}", name]
+
+    def set_limit():
+        resource.setrlimit(resource.RLIMIT_CPU, (limit, limit))
+
+    before = os.times().children_user
+    run = subprocess.run(command, stdout=subprocess.PIPE, text=True, preexec_fn=set_limit)
+    seconds = os.times().children_user - before
+    assert run.returncode == 0, f"it stopped after {seconds:.0f} of the {limit} seconds allowed"
+    loops = run.stdout.split("\n\n")[-2].splitlines()[2:]
+    return seconds, [row.count("[") for row in loops]
+
+
+def time_limit():
+    """Ten seconds, unless this machine or build is slow even where no lines meet."""
+    runs = [(f"B{n}", f"B{n}", 100) for n in range(2000)]
+    seconds, _ = adjust(sections_of(runs), [run[0] for run in runs], ["--tolerance", "4"], 600)
+    return max(10, math.ceil(5 * seconds))
+
+
+def check_even_lines(limit):
+    spokes = [("A", f"R{n}", 200) for n in range(500)]
+    ring = [(f"R{n}", f"R{(n + 1) % 500}", 200) for n in range(500)]
+    for lines, sizes in [
+        ([("A", "A", 100)] * 2000, [100] * 2000),
+        ([("A", "B", 100)] * 2000, [200] * 1999),
+        (spokes + ring, [600] * 500),
+    ]:
+        for options in [[], ["--tolerance", "4"]]:
+            assert adjust(sections_of(lines), ["A"], options, limit)[1] == sizes
+
+
+limit = time_limit()
+check_even_lines(limit)
