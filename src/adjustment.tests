@@ -104,6 +104,70 @@ test "the loops are independent, and there are as many as the network has" {
   }
 }
 
+// Joins up to eight junctions by lines of up to four sections, so that routes often tie.
+fn lines_from(seed: u64) -> Sample {
+  var rng = random.new(seed), rows = List<Row>()
+  junction_count = 1 + rng.below(8)
+  var mark_count = junction_count
+  for _ in 0..rng.below(20) {
+    var path: List<Size> = [rng.below(junction_count)]
+    for _ in 0..rng.below(4) {
+      path.push(mark_count)
+      mark_count += 1
+    }
+
+    path.push(rng.below(junction_count))
+    for at in 1..path.size {
+      if path[at - 1] == path[at] { continue }
+      rows.push(Row { from: path[at - 1], to: path[at], difference: 0, length: 1 })
+    }
+  }
+
+  rng.shuffle(edit rows)
+  var fixed_heights = List<Height?>.filled(mark_count, none)
+  if rng.chance(0.8) { fixed_heights[rng.below(mark_count)] = 0 }
+  Sample { fixed_heights, rows }
+}
+
+// Returns the route that a plain breadth-first search finds along these links. That's one of the
+// fewest links, and of those, the one that takes the earliest link where they part.
+fn plain_route(network: Network, links: [Size], start: Size, goal: Size) -> List<Size> {
+  var routes = Map<Size, List<Size>>(), next = 0
+  routes[start] = []
+  while not routes.has(goal) {
+    mark = routes.keys()[next]
+    next += 1
+    for link in network.links_at[mark] {
+      neighbor = network.links[link].other_end(mark)
+      if links.has(link) and not routes.has(neighbor) { routes[neighbor] = routes[mark] + [link] }
+    }
+  }
+
+  routes[goal]
+}
+
+test "each loop goes back by the fewest sections among those that came before it" {
+  seed = u64(each(0..300))
+  adjustment = (if seed % 3 == 0 { sample_from(seed) } else { lines_from(seed) }).adjusted()
+  network = adjustment.network
+  var marks = List<Size>(), links = List<Size>(), expected = List<List<Size>>()
+  for mark in Parts.of(network).order {
+    joining = network.links_at[mark].filter(link => marks.has(network.links[link].other_end(mark)))
+    for index, link in joining {
+      if index > 0 {
+        route = plain_route(network, links, mark, network.links[link].other_end(mark))
+        expected.push([link] + route.reversed())
+      }
+
+      links.push(link)
+    }
+
+    marks.push(mark)
+  }
+
+  expect adjustment.loops.map(circuit => circuit.steps.map(step => step.link)) == expected
+}
+
 test "a grid's loops are its squares, in whatever order its sections are listed" (seed: u64) {
   var rows = List<Row>(), rng = random.new(seed)
   for mark in 0..36 {

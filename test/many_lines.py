@@ -2,6 +2,7 @@
 """Times surveys of 200,000 sections in which many lines meet at one mark, and checks their loops."""
 import math
 import os
+import random
 import resource
 import subprocess
 
@@ -60,5 +61,27 @@ def check_even_lines(limit):
             assert adjust(sections_of(lines), ["A"], options, limit)[1] == sizes
 
 
+def draw_lines(rng, hub_count):
+    """2,000 lines of any length. Most leave a hub, for any hub or for a junction on a ring."""
+    hubs = [f"H{n}" for n in range(hub_count)]
+    ring = [f"R{n}" for n in range(rng.choice([0, 100, 600]))]
+    ends = list(zip(ring, ring[1:] + ring[:1])) + [(rng.choice(hubs), mark) for mark in ring]
+    ends += list(zip(hubs, hubs[1:]))
+    ends += [(rng.choice(hubs), rng.choice(hubs)) for _ in range(2000 - len(ends))]
+    return [(start, end, rng.randint(50, 150)) for start, end in ends]
+
+
+def check_drawn_lines(limit):
+    """The rows are in any order, and the benchmark is any mark."""
+    for seed, hub_count in enumerate([1, 2, 2, 3, 5, 20]):
+        rng = random.Random(seed)
+        sections = sections_of(draw_lines(rng, hub_count))
+        rng.shuffle(sections)
+        _, sizes = adjust(sections, [rng.choice(sections)[0]], [], limit)
+        assert len(sizes) == len(sections) - len({mark for pair in sections for mark in pair}) + 1
+        assert sum(sizes) <= 3 * len(sections)
+
+
 limit = time_limit()
+check_drawn_lines(limit)
 check_even_lines(limit)
