@@ -55,4 +55,5 @@
 - The sections that are over are listed worst first, by the size of the misclosure shown divided by the allowance shown, with ties in file order. They're still used, and the exit code is still 0.
 - The errors of 1 km and of the heights come from the residuals before any rounding, and are unknown if the redundancy is 0. A benchmark's is always 0.
 - Each figure that a tolerance adds is rounded to the nearest, either way at an exact half, though a lone loop and its sections all go the same way. They have to be right for lengths from 1 m to 100 km, and 200,000 sections in lines between junctions have to take only seconds.
+- 200,000 sections in up to 2,000 lines that meet at one mark have to take under ten seconds, with a tolerance or without.
 - Dense meshes, and marks with tens of thousands of sections, needn't be fast, since leveling runs in lines between junctions. Their time grows much faster than their size.

@@ -1,12 +1,12 @@
 // Works out everything that the report shows.
 import ./balance { is_balanced }
-import ./bridges { carry_across_bridges }
+import ./bridges { Bridges }
 import ./condition { Condition, Verdict }
 import ./least_squares
 import ./loops { Loop, are_independent, find_loops, levels_close_loops }
 import ./network { Link, Network }
 import ./parts { Parts, roots_tell_paths }
-import ./survey { FineMeters, Survey, fine }
+import ./survey { FineMeters, Height, Survey, fine }
 
 pub data Adjustment {
   verdicts: List<Verdict>,  // one for each section
@@ -104,7 +104,9 @@ pub fn adjust(survey: Survey, condition: Condition) -> Adjustment {
   network = Network.of(survey, verdicts)
   parts = Parts.of(network)
   proof roots_tell_paths(parts, network)
-  levels = levels_of(network, parts)
+  held = parts.held_heights(network)
+  bridges = Bridges.of(network, held)
+  levels = levels_of(network, held, bridges)
   heights = List<FineMeters?>.filled_by(levels.size, mark => {
     if network.is_benchmark(parts.roots[mark]) { levels[mark] } else { none }
   })
@@ -113,24 +115,24 @@ pub fn adjust(survey: Survey, condition: Condition) -> Adjustment {
   residuals = network.links.map(link => levels[link.to] - levels[link.from] - fine(link.difference))
   if not is_balanced(network, residuals) { panic("the solver's answer isn't least squares") }
   proof levels_close_loops(network, levels, residuals)
-  loops = find_loops(network, parts)
+  loops = find_loops(network, parts, bridges)
   Adjustment { verdicts, network, heights, cut_off_groups, residuals, loops }
 }
 
 // Returns each mark's adjusted height, or in a cut-off group, how far it is above the group's root.
 // That's enough for the group's residuals, which don't depend on the mark that's held.
-fn levels_of(network: Network, parts: Parts) -> List<FineMeters> {
+fn levels_of(network: Network, held: [Height?], bridges: Bridges) -> List<FineMeters> {
+  proved require held.size == network.mark_count() and bridges.lists_crossings(network, held)
   claim result.size == network.fixed_heights.size
-  claim every mark, fixed in network.fixed_heights {
+  claim every mark, fixed in held {
     if fixed is some(height) { result[mark].units == 10 * height.units }
   }
 
   claim every index, link in network.links {
-    if network.needs_link(parts.held_heights(network), index) { link.is_uncorrected(result) }
+    if network.needs_link(held, index) { link.is_uncorrected(result) }
   }
 
-  held = parts.held_heights(network)
   var levels = least_squares.solve(held, network.links)
-  carry_across_bridges(edit levels, network, held)
+  bridges.carry_across(edit levels, network, held)
   levels
 }

@@ -30,12 +30,7 @@ pub fn Bridges.of(network: Network, held: [Height?]) -> Bridges {
     is_beyond == network.rests_on_one_link(held, mark)
   }
 
-  claim cross_outward(result.crossings, network, held)
-  claim every link, is_bridge in result.is_bridge {
-    if is_bridge {
-      any crossing in result.crossings { crossing.link == link }
-    }
-  }
+  claim result.lists_crossings(network, held)
 
   tree = Tree.of(network, held)
   lowest = tree.lowest_ranks(network)
@@ -68,7 +63,13 @@ pub fn Bridges.of(network: Network, held: [Height?]) -> Bridges {
 // Puts each bridge's far mark exactly the observed difference from its near one, as least squares
 // does. The two are then rounded the same way, even at an exact half. No other mark is moved with
 // them, since it may not be at a half itself.
-pub fn carry_across_bridges(edit levels: List<FineMeters>, network: Network, held: [Height?]) {
+pub fn Bridges.carry_across(
+  self,
+  edit levels: List<FineMeters>,
+  network: Network,
+  held: [Height?],
+) {
+  proved require @lists_crossings(network, held)
   proved require held.size == network.mark_count() and levels.size == held.size
   claim levels.size == held.size
   claim every mark, height in held { height is none or levels[mark] == (old levels)[mark] }
@@ -76,9 +77,8 @@ pub fn carry_across_bridges(edit levels: List<FineMeters>, network: Network, hel
     if network.needs_link(held, index) { link.is_uncorrected(levels) }
   }
 
-  crossings = Bridges.of(network, held).crossings
-  for at, crossing in crossings {
-    invariant every done in crossings[..at] { network.links[done.link].is_uncorrected(levels) }
+  for at, crossing in @crossings {
+    invariant every done in @crossings[..at] { network.links[done.link].is_uncorrected(levels) }
 
     link = network.links[crossing.link]
     if crossing.mark == link.to {

@@ -5,7 +5,7 @@ import ./spelling
 import ./survey { Height, Kilometers, Length, Meters, Section, Survey, Tags }
 
 // A control character can't be shown, so two such names could look alike in the report.
-fn is_printable(name: Str) -> Bool { not name.char_list().any(c => c.is_unsafe_to_print()) }
+fn is_printable(name: Str) -> Bool { not name.chars.any(c => c.is_unsafe_to_print()) }
 
 type Name = Text
   where not it.is_empty(), "can't be blank", is_printable(it), "can't have a control character"

@@ -1,8 +1,10 @@
 // Finds an independent set of loops, and their misclosures.
 part proofs/loops
 
+import ./bridges { Bridges }
 import ./network { Network }
 import ./parts { Parts, order_counts_parts }
+import ./routes { Routes }
 import ./survey { FineMeters, Kilometers, Meters }
 
 // One link of a loop. It's walked forward if that's from its start to its end.
@@ -81,14 +83,14 @@ spec fn Step.rise(self, network: Network) -> Int {
 // Builds the network up a mark at a time, in the parts' order, where each mark but a root has a
 // link to an earlier one. Any further link to an earlier mark closes a loop, which goes back by the
 // fewest links. So the loops are small, and each has a link that's in none before it.
-pub fn find_loops(network: Network, parts: Parts) -> List<Loop> {
+pub fn find_loops(network: Network, parts: Parts, bridges: Bridges) -> List<Loop> {
   proved require parts.divides(network) and parts.orders_every_mark()
   proved require parts.goes_outward(network)
   claim every circuit in result { circuit.is_loop_of(network) and circuit.is_simple(network) }
   claim are_independent(result)
   claim result.size == network.links.size - network.mark_count() + parts.count()
 
-  var loops = List<Loop>()
+  var loops = List<Loop>(), routes = Routes.new(network, bridges)
   var has_mark = List.filled(network.mark_count(), false)
   var has_link = List.filled(network.links.size, false)
   for at, mark in parts.order {
@@ -128,8 +130,13 @@ pub fn find_loops(network: Network, parts: Parts) -> List<Loop> {
       }
 
       prove not has_link[link]
-      if not has_mark[network.links[link].other_end(mark)] { continue }
-      if has_mark[mark] { loops.push(close_loop(network, has_link, mark, link)) }
+      neighbor = network.links[link].other_end(mark)
+      if not has_mark[neighbor] { continue }
+      if has_mark[mark] {
+        loops.push(close_loop(network, has_link, mark, link, routes.shortest(mark, neighbor)))
+      }
+
+      if not bridges.is_bridge[link] { routes.add_link(link, network.links[link]) }
       has_link[link] = true
       has_mark[mark] = true
     }
@@ -152,8 +159,15 @@ pub fn find_loops(network: Network, parts: Parts) -> List<Loop> {
   loops
 }
 
-// Returns the loop that leaves `start` by `first_link`, and comes back by links in `has_link`.
-fn close_loop(network: Network, has_link: [Bool], start: Size, first_link: Size) -> Loop {
+// Returns the loop that leaves `start` by `first_link`, and comes back along `route`, which leads
+// there from `start`. The search for routes isn't proved, so each of its steps is checked here.
+fn close_loop(
+  network: Network,
+  has_link: [Bool],
+  start: Size,
+  first_link: Size,
+  route: [Size],
+) -> Loop {
   proved require first_link < network.links.size and network.links[first_link].touches(start)
   proved require first_link < has_link.size and not has_link[first_link]
   claim result.is_loop_of(network) and result.is_simple(network)
@@ -161,59 +175,31 @@ fn close_loop(network: Network, has_link: [Bool], start: Size, first_link: Size)
   claim every at in 1..result.steps.size { has_link[result.steps[at].link] }
 
   var steps: List<Step> = [step_from(network, start, first_link)]
-  var mark = network.links[first_link].other_end(start)
-  ways_back = search(network, has_link, start, mark)
-  while mark != start {
+  var mark = network.links[first_link].other_end(start), reached = Set.of([mark])
+  for link in reverse route {
     invariant is_walk(network, steps)
     invariant steps[0].from(network) == start and steps[steps.size - 1].to(network) == mark
     invariant steps[0].link == first_link and never_repeats(network, steps)
     invariant every at in 1..steps.size { has_link[steps[at].link] }
+    invariant every step in steps { reached.has(step.to(network)) }
 
-    // Each step comes closer to the start, so it can't be one that was already taken.
-    invariant every step in steps { rank(ways_back, step.to(network)) >= rank(ways_back, mark) }
-
-    invariant every at in 1..steps.size {
-      rank(ways_back, steps[at].from(network)) > rank(ways_back, steps[at].to(network))
+    step = step_from(network, mark, link)
+    next = network.links[link].other_end(mark)
+    if not has_link[link] or step.from(network) != mark or reached.has(next) {
+      panic("a route follows earlier links, and comes to no mark twice")
     }
 
-    link = ways_back.get(mark) else panic("the marks that have been added to a part are connected")
-    steps.push(step_from(network, mark, link))
-    mark = network.links[link].other_end(mark)
+    steps.push(step)
+    reached.add(next)
+    mark = next
   }
 
+  if mark != start { panic("a route closes its loop") }
   Loop { steps, misclosure: misclosure(network, steps) }
 }
 
 fn step_from(network: Network, mark: Size, link: Size) -> Step {
   Step { link, is_forward: network.links[link].from == mark }
-}
-
-// Searches breadth first from `start` until it finds `goal`. For each mark that it finds, it
-// returns the link that leads back toward `start`.
-fn search(network: Network, has_link: [Bool], start: Size, goal: Size) -> Map<Size, Size> {
-  claim lead_back(result, network, has_link, start)
-
-  var ways_back = Map<Size, Size>(), queue: List<Size> = [start], next = 0
-  while next < queue.size {
-    invariant lead_back(ways_back, network, has_link, start)
-    invariant every found in queue { found == start or ways_back.has(found) }
-
-    mark = queue[next]
-    next += 1
-    for link in network.links_at[mark] {
-      invariant lead_back(ways_back, network, has_link, start)
-      invariant mark == start or ways_back.has(mark)
-      invariant every found in queue { found == start or ways_back.has(found) }
-
-      neighbor = network.links[link].other_end(mark)
-      if not has_link[link] or neighbor == start or ways_back.has(neighbor) { continue }
-      ways_back[neighbor] = link
-      if neighbor == goal { return ways_back }
-      queue.push(neighbor)
-    }
-  }
-
-  ways_back
 }
 
 fn misclosure(network: Network, steps: [Step]) -> Int {

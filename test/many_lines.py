@@ -61,6 +61,14 @@ def check_even_lines(limit):
             assert adjust(sections_of(lines), ["A"], options, limit)[1] == sizes
 
 
+def check_busy_lines(limit):
+    """Lines that are run twice, or have a spur at each mark, are lines too."""
+    lines = sections_of([("A", "B", 100)] * 1000)
+    assert sorted(adjust(lines * 2, ["A"], [], limit)[1]) == [2] * 100_000 + [200] * 999
+    spurs = [(start, f"S{n}") for n, (start, _) in enumerate(lines)]
+    assert adjust(lines + spurs, ["A"], [], limit)[1] == [200] * 999
+
+
 def draw_lines(rng, hub_count):
     """2,000 lines of any length. Most leave a hub, for any hub or for a junction on a ring."""
     hubs = [f"H{n}" for n in range(hub_count)]
@@ -83,5 +91,6 @@ def check_drawn_lines(limit):
 
 
 limit = time_limit()
-check_drawn_lines(limit)
 check_even_lines(limit)
+check_busy_lines(limit)
+check_drawn_lines(limit)

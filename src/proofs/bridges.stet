@@ -19,6 +19,15 @@ spec fn cross_outward(crossings: [Lead], network: Network, held: [Height?]) -> B
     }
 }
 
+// Whether the crossings go outward, and every link that's needed is one of them.
+pub spec fn Bridges.lists_crossings(self, network: Network, held: [Height?]) -> Bool {
+  cross_outward(@crossings, network, held) and every link in 0..network.links.size {
+    if network.needs_link(held, link) {
+      any crossing in @crossings { crossing.link == link }
+    }
+  }
+}
+
 spec fn has_lead(leads: [Lead], link: Int, mark: Int) -> Bool {
   any lead in leads { lead.link == link and lead.mark == mark }
 }

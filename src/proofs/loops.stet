@@ -7,29 +7,6 @@ spec fn stay_within(loops: [Loop], has_link: [Bool]) -> Bool {
   }
 }
 
-// Numbers the marks in the order that the search found them, from 0 for its start.
-spec fn rank(ways_back: Map<Size, Size>, mark: Size) -> Int {
-  if ways_back.position(mark) is some(at) { at + 1 } else { 0 }
-}
-
-// Whether each way back is a link in `has_link` that leads to a mark that was found earlier.
-spec fn lead_back(
-  ways_back: Map<Size, Size>,
-  network: Network,
-  has_link: [Bool],
-  start: Size,
-) -> Bool {
-  not ways_back.has(start) and every mark, link in ways_back {
-    link < network.links.size
-      and network.links[link].touches(mark)
-      and link < has_link.size
-      and has_link[link]
-      and (network.links[link].other_end(mark) == start
-        or ways_back.has(network.links[link].other_end(mark)))
-      and rank(ways_back, network.links[link].other_end(mark)) < rank(ways_back, mark)
-  }
-}
-
 // Residuals that come from one set of levels close every loop, since the levels cancel around it.
 pub proof fn levels_close_loops(network: Network, levels: [FineMeters], residuals: [FineMeters]) {
   require network.has_residuals(levels, residuals)
