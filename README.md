@@ -106,7 +106,7 @@ These are **checked on every run**, and it's proved that no result skips the che
 These are **only tested**:
 - What a condition means. Drawn conditions, with every operator and with tags that may be blank, are compared with a plain account of true, false and undecided.
 - Which comparisons are checked for a warning, and the warnings' words and order. They're compared with a plain account too, on drawn conditions and sections.
-- That each height is the least-squares solution, rounded to 0.01 mm. Surveys of up to 12 marks are compared with an exact solver, over the whole range of lengths, heights and differences. There's also a line of 10,000 sections, and a network of 100,000 marks. The solver uses floats, so a loop that fails to close by a million kilometers or more can leave the last digits wrong.
+- That each height is the least-squares solution, rounded to 0.01 mm. Surveys of up to 12 marks are compared with an exact solver, over the whole range of lengths, heights and differences. There's also a line of 10,000 sections, a spur of 170,000 with loops at its end, and a network of 100,000 marks. The solver uses floats, so a loop that fails to close by a million kilometers or more can leave the last digits wrong.
 - That the loops are small, and are found quickly. On drawn networks they're compared with those of a plain search for the fewest sections, and surveys of 200,000 sections with many lines from one mark are timed.
 - The figures that a tolerance adds. For surveys of up to 12 marks, over the whole range of lengths, an exact solver adjusts again without each section, and gives the equivalent lengths and the errors. There's also a line and a network of 200,000 sections each.
 - That a tolerance changes nothing else in the report. The adjustment is never given it, and drawn files are run with it and without.

@@ -6,7 +6,7 @@ import ./least_squares
 import ./loops { Loop, are_independent, find_loops, levels_close_loops }
 import ./network { Link, Network }
 import ./parts { Parts, roots_tell_paths }
-import ./survey { FineMeters, Height, Survey, fine }
+import ./survey { FineMeters, Survey, fine }
 
 pub data Adjustment {
   verdicts: List<Verdict>,  // one for each section
@@ -106,7 +106,10 @@ pub fn adjust(survey: Survey, condition: Condition) -> Adjustment {
   proof roots_tell_paths(parts, network)
   held = parts.held_heights(network)
   bridges = Bridges.of(network, held)
-  levels = levels_of(network, held, bridges)
+
+  // A level is a mark's height, or in a cut-off group, how far it is above the group's root. That's
+  // enough for the group's residuals, which don't depend on the mark that's held.
+  levels = least_squares.solve(held, network.links, bridges.crossings)
   heights = List<FineMeters?>.filled_by(levels.size, mark => {
     if network.is_benchmark(parts.roots[mark]) { levels[mark] } else { none }
   })
@@ -117,22 +120,4 @@ pub fn adjust(survey: Survey, condition: Condition) -> Adjustment {
   proof levels_close_loops(network, levels, residuals)
   loops = find_loops(network, parts, bridges)
   Adjustment { verdicts, network, heights, cut_off_groups, residuals, loops }
-}
-
-// Returns each mark's adjusted height, or in a cut-off group, how far it is above the group's root.
-// That's enough for the group's residuals, which don't depend on the mark that's held.
-fn levels_of(network: Network, held: [Height?], bridges: Bridges) -> List<FineMeters> {
-  proved require held.size == network.mark_count() and bridges.lists_crossings(network, held)
-  claim result.size == network.fixed_heights.size
-  claim every mark, fixed in held {
-    if fixed is some(height) { result[mark].units == 10 * height.units }
-  }
-
-  claim every index, link in network.links {
-    if network.needs_link(held, index) { link.is_uncorrected(result) }
-  }
-
-  var levels = least_squares.solve(held, network.links)
-  bridges.carry_across(edit levels, network, held)
-  levels
 }

@@ -1,8 +1,8 @@
 // Finds what nothing checks. A bridge is a link that's the only way from some mark to any held one.
 part proofs/bridges
 
-import ./network { Hops, Network }
-import ./survey { FineMeters, Height, fine }
+import ./network { Hops, Link, Network }
+import ./survey { Height }
 
 pub data Bridges {
   is_bridge: List<Bool>,  // one for each link
@@ -30,7 +30,12 @@ pub fn Bridges.of(network: Network, held: [Height?]) -> Bridges {
     is_beyond == network.rests_on_one_link(held, mark)
   }
 
-  claim result.lists_crossings(network, held)
+  claim cross_outward(result.crossings, network.links, held)
+  claim every link, is_bridge in result.is_bridge {
+    if is_bridge {
+      any crossing in result.crossings { crossing.link == link }
+    }
+  }
 
   tree = Tree.of(network, held)
   lowest = tree.lowest_ranks(network)
@@ -39,7 +44,7 @@ pub fn Bridges.of(network: Network, held: [Height?]) -> Bridges {
   var crossings = List<Lead>()
   for at, mark in tree.order {
     invariant tree.has_marked(network, lowest, is_bridge, is_beyond, at)
-    invariant cross_outward(crossings, network, held)
+    invariant cross_outward(crossings, network.links, held)
     invariant every crossing in crossings {
       tree.ranks[crossing.start(network)] < tree.ranks[crossing.mark] <= at
     }
@@ -58,35 +63,6 @@ pub fn Bridges.of(network: Network, held: [Height?]) -> Bridges {
 
   proof marks_are_right(tree, network, held, lowest, is_bridge, is_beyond)
   Bridges { is_bridge, is_beyond, crossings }
-}
-
-// Puts each bridge's far mark exactly the observed difference from its near one, as least squares
-// does. The two are then rounded the same way, even at an exact half. No other mark is moved with
-// them, since it may not be at a half itself.
-pub fn Bridges.carry_across(
-  self,
-  edit levels: List<FineMeters>,
-  network: Network,
-  held: [Height?],
-) {
-  proved require @lists_crossings(network, held)
-  proved require held.size == network.mark_count() and levels.size == held.size
-  claim levels.size == held.size
-  claim every mark, height in held { height is none or levels[mark] == (old levels)[mark] }
-  claim every index, link in network.links {
-    if network.needs_link(held, index) { link.is_uncorrected(levels) }
-  }
-
-  for at, crossing in @crossings {
-    invariant every done in @crossings[..at] { network.links[done.link].is_uncorrected(levels) }
-
-    link = network.links[crossing.link]
-    if crossing.mark == link.to {
-      levels[link.to] = levels[link.from] + fine(link.difference)
-    } else {
-      levels[link.from] = levels[link.to] - fine(link.difference)
-    }
-  }
 }
 
 fn Tree.of(network: Network, held: [Height?]) -> Tree {

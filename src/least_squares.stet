@@ -7,6 +7,7 @@
 // accurate when a very short section meets a very long one.
 //
 // The same removals give the equivalent lengths, which say how well a result is checked.
+import ./bridges { Lead, cross_outward }
 import ./network { Link }
 import ./real { Real, Wide, from_decimal, whole }
 import ./survey { FineMeters, Height, Meters, fine }
@@ -26,22 +27,71 @@ const largest_accurate_offset = 100_000.0
 // Returns the heights that minimize the sum of each link's squared residual divided by its length.
 // `held` has the height of each mark that mustn't move, and every connected part needs at least one
 // of those.
-pub fn solve(held: [Height?], links: [Link]) -> List<FineMeters> {
+//
+// Nothing pulls on a bridge, so its two marks share a node, and their guesses differ by just what
+// was observed. They're then rounded the same way even at an exact half, and a spur can't drift.
+pub fn solve(held: [Height?], links: [Link], crossings: [Lead]) -> List<FineMeters> {
+  proved require cross_outward(crossings, links, held)
   claim result.size == held.size
   claim every mark, fixed in held {
     if fixed is some(height) { result[mark].units == 10 * height.units }
   }
 
-  var guesses: List<Meters> = held.map(height => height else 0)
-  var offsets = offsets_from(guesses, held, links)
-  if offsets.any(offset => offset.abs() > largest_accurate_offset) {
-    for mark, offset in offsets { guesses[mark] += rounded<Meters>(offset) }
-    offsets = offsets_from(guesses, held, links)
+  claim every crossing in crossings { links[crossing.link].is_uncorrected(result) }
+
+  var guesses: List<Meters> = held.map(height => height else 0), nodes = nodes_of(held)
+  for at, crossing in crossings {
+    invariant guesses.size == held.size and nodes.size == held.size
+    invariant every mark, fixed in held {
+      if fixed is some(height) { guesses[mark] == height and nodes[mark] == held.size }
+    }
+
+    invariant every done in crossings[..at] { shares_node(links[done.link], guesses, nodes) }
+
+    link = links[crossing.link]
+    near = link.other_end(crossing.mark)
+    nodes[crossing.mark] = nodes[near]
+    guesses[crossing.mark] = guesses[near]
+      + if near == link.from { link.difference } else { -link.difference }
   }
 
-  List.filled_by(held.size, mark => {
-    if held[mark] is some(height) { return fine(height) }
-    fine(guesses[mark]) + rounded<FineMeters>(offsets[mark])
+  var offsets = offsets_from(guesses, nodes, links)
+  if offsets.any(offset => offset.abs() > largest_accurate_offset) {
+    guesses = moved(guesses, nodes, offsets)
+    offsets = offsets_from(guesses, nodes, links)
+  }
+
+  moved(guesses.map(guess => fine(guess)), nodes, offsets)
+}
+
+// Whether the link's marks have one node, and guesses that differ by what was observed.
+spec fn shares_node(link: Link, guesses: [Meters], nodes: [Size]) -> Bool {
+  link.from < guesses.size
+    and link.to < guesses.size
+    and nodes.size == guesses.size
+    and nodes[link.from] == nodes[link.to]
+    and guesses[link.to].units - guesses[link.from].units == link.difference.units
+}
+
+// Adds to each guess the offset of its mark's node, rounded to the guess's places.
+fn moved<D: Decimal>(guesses: [D], nodes: [Size], offsets: [F64]) -> List<D> {
+  proved require nodes.size == guesses.size
+  claim result.size == guesses.size
+  claim every mark, node in nodes { node != nodes.size or result[mark] == guesses[mark] }
+  claim every mark, node in nodes {
+    every other in 0..nodes.size {
+      if nodes[other] == node {
+        result[mark].units - result[other].units == guesses[mark].units - guesses[other].units
+      }
+    }
+  }
+
+  moves = offsets.map(meters => {
+    D.from_float(meters, :half_even) else panic("every part has a held mark")
+  })
+
+  List.filled_by(guesses.size, mark => {
+    if nodes[mark] == nodes.size { guesses[mark] } else { guesses[mark] + moves[nodes[mark]] }
   })
 }
 
@@ -58,31 +108,28 @@ pub data Analysis {
 // link in a long route differs from its equivalent length only in their last digits.
 pub fn analyze(held: [Height?], links: [Link]) -> Analysis {
   guesses: List<Meters> = held.map(height => height else 0)
-  var mesh = Mesh<Wide>.of(guesses, held, links)
-  removed = mesh.remove_free_marks(held)
+  nodes = nodes_of(held)
+  var mesh = Mesh<Wide>.of(guesses, nodes, links)
+  removed = mesh.remove_free_marks(nodes)
   offsets = mesh.offsets(removed)
   spans = mesh.spans(removed)
   fits = links.map(link => {
     rise: Wide = from_decimal(rise_above_guesses(link, guesses))
     Fit {
       residual: offsets[link.to].minus(offsets[link.from]).minus(rise),
-      equivalent_length: spans.between(node_of(link.from, held), node_of(link.to, held)),
+      equivalent_length: spans.between(nodes[link.from], nodes[link.to]),
     }
   })
 
-  lengths_to_held =
-    List.filled_by(held.size, mark => spans.between(node_of(mark, held), mesh.datum()))
+  lengths_to_held = nodes.map(node => spans.between(node, mesh.datum()))
   Analysis { fits, lengths_to_held }
 }
 
-fn rounded<D: Decimal>(meters: F64) -> D {
-  D.from_float(meters, :half_even) else panic("every part has a held mark")
-}
-
-// Returns how far the solution is above each guess, in meters. A held mark's guess is its height.
-fn offsets_from(guesses: [Meters], held: [Height?], links: [Link]) -> List<F64> {
-  var mesh = Mesh<F64>.of(guesses, held, links)
-  removed = mesh.remove_free_marks(held)
+// Returns how far the solution is above each node's guess, in meters. A held mark's guess is its
+// height.
+fn offsets_from(guesses: [Meters], nodes: [Size], links: [Link]) -> List<F64> {
+  var mesh = Mesh<F64>.of(guesses, nodes, links)
+  removed = mesh.remove_free_marks(nodes)
   mesh.offsets(removed)
 }
 
@@ -109,11 +156,11 @@ fn Tie.add(edit self, weight: R, weighted_rise: R) {
   @weighted_rise = @weighted_rise.plus(weighted_rise)
 }
 
-fn Mesh.of(guesses: [Meters], held: [Height?], links: [Link]) -> Mesh<R> {
-  var mesh = Mesh { ties: List.filled(held.size + 1, Map<Size, Tie<R>>()) }
+fn Mesh.of(guesses: [Meters], nodes: [Size], links: [Link]) -> Mesh<R> {
+  var mesh = Mesh { ties: List.filled(nodes.size + 1, Map<Size, Tie<R>>()) }
   for link in links {
-    (from, to) = (node_of(link.from, held), node_of(link.to, held))
-    if from == to { continue }  // A link between held marks can't move anything.
+    (from, to) = (nodes[link.from], nodes[link.to])
+    if from == to { continue }  // A link within one node can't move anything.
 
     rise: R = from_decimal(rise_above_guesses(link, guesses))
     weight = whole<R>(1).over(from_decimal(link.length))
@@ -124,9 +171,9 @@ fn Mesh.of(guesses: [Meters], held: [Height?], links: [Link]) -> Mesh<R> {
   mesh
 }
 
-// A held mark's node is the datum.
-fn node_of(mark: Size, held: [Height?]) -> Size {
-  if held[mark] is none { mark } else { held.size }
+// Returns each mark's node. A held mark's is the datum.
+fn nodes_of(held: [Height?]) -> List<Size> {
+  List<Size>.filled_by(held.size, mark => if held[mark] is none { mark } else { held.size })
 }
 
 fn rise_above_guesses(link: Link, guesses: [Meters]) -> Meters {
@@ -137,8 +184,8 @@ fn Mesh.datum(self) -> Size { @ties.size - 1 }
 
 // Returns the marks in the order that they were removed. Taking the one with the fewest neighbors
 // first adds few ties, and none along a line of sections.
-fn Mesh.remove_free_marks(edit self, held: [Height?]) -> List<Size> {
-  var is_waiting = held.map(height => height is none), removed = List<Size>()
+fn Mesh.remove_free_marks(edit self, nodes: [Size]) -> List<Size> {
+  var is_waiting = List.filled_by(nodes.size, mark => nodes[mark] == mark), removed = List<Size>()
   var queue = Heap<(Size, Size)>()
   for mark, is_free in is_waiting {
     if is_free { queue.push((@ties[mark].size, mark), (a, b) => a < b) }

@@ -8,24 +8,17 @@ spec fn Lead.is_on(self, network: Network) -> Bool {
 spec fn Lead.start(self, network: Network) -> Size { network.links[@link].other_end(@mark) }
 
 // Whether each crossing comes to a mark that isn't held, and that no earlier one touches.
-spec fn cross_outward(crossings: [Lead], network: Network, held: [Height?]) -> Bool {
+pub spec fn cross_outward(crossings: [Lead], links: [Link], held: [Height?]) -> Bool {
   (every crossing in crossings {
-    crossing.is_on(network) and crossing.mark < held.size and held[crossing.mark] is none
+    crossing.link < links.size
+      and links[crossing.link].touches(crossing.mark)
+      and links[crossing.link].from != links[crossing.link].to
+      and crossing.mark < held.size
+      and held[crossing.mark] is none
   })
     and every later, crossing in crossings {
-      every earlier in 0..later {
-        not network.links[crossings[earlier].link].touches(crossing.mark)
-      }
+      every earlier in 0..later { not links[crossings[earlier].link].touches(crossing.mark) }
     }
-}
-
-// Whether the crossings go outward, and every link that's needed is one of them.
-pub spec fn Bridges.lists_crossings(self, network: Network, held: [Height?]) -> Bool {
-  cross_outward(@crossings, network, held) and every link in 0..network.links.size {
-    if network.needs_link(held, link) {
-      any crossing in @crossings { crossing.link == link }
-    }
-  }
 }
 
 spec fn has_lead(leads: [Lead], link: Int, mark: Int) -> Bool {
