@@ -1,7 +1,7 @@
 # Notes
 
 ## Open questions about the spec
-- Can a name be reused, so that it's one mark's present name and another's former name? For now that's refused. Former names apply in every epoch, so a row with that name could mean either mark, and a wrong guess would move heights with no warning.
+None.
 
 ## Rules that must always hold
 1. Every mark has a height or is in exactly one cut-off group, and never both.

@@ -16,7 +16,7 @@ Three are CSV, with a header. Columns can be in any order, and others are ignore
 | `--benchmarks` | `mark`, `height_m` |
 | `--sections` | `section` (its name), `from`, `to`, `difference_m`, `length_km`, `epoch`, `instrument`, `observer` |
 
-`difference_m` is the height of `to` minus that of `from`. A number can have any exponent, as in `1.2E+00`. A height's or a difference's value has at most four decimal places, so `1.23456E+00` is refused. `epoch` is a number, such as 2019 or 2019.5. Leave a tag blank if it wasn't recorded.
+`difference_m` is the height of `to` minus that of `from`. A number can have any exponent, as in `1.2E+00`. A height's or a difference's value has at most four decimal places, so `1.23456E+00` is refused. `epoch` is a number, such as 2019 or 2019.5. Leave a tag blank if it wasn't recorded. **`N/A` isn't a blank tag**, and nor is `-` or `?`. Each is read as a name, so `instrument != 'DL-2'` uses such a section.
 
 If a mark was renamed, list it once, and put its old names in `former_names`, with semicolons between them:
 
@@ -60,7 +60,8 @@ Add `--tolerance K` to ask whether the heights can be trusted. K is in mm per ro
 - Each loop and used section, even in a cut-off group, gets a misclosure and an allowance of K × √length. Both are in whole tenths of a millimeter, and an allowance is at least 1. The check is `over` if the misclosure's size exceeds the allowance, as shown, and otherwise `ok`.
 - A section's misclosure is its observed difference minus the one that an adjustment without it would give. Its allowance is for its own length plus the **equivalent length** between its marks without it. That combines the used sections' lengths as electrical resistances combine, with all benchmarks as one point. So each section of a lone loop, or of a lone line between benchmarks, gets the figures of that whole route, apart from sign.
 - `Sections over tolerance` lists them with their tags, the most times over its allowance first, and ties in file order. **A blunder can put its neighbors over too, so the worst is the place to start.** The sections of one line between junctions share their figures, so the blunder could be in any of them.
-- A section is `unchecked` if leaving it out would make one more cut-off group, and a height is if leaving out some one section would cut its mark off. A blunder in such a section wouldn't show, however small the height's error looks.
+- A section is `unchecked` if leaving it out would make one more cut-off group, and a height is if leaving out some one section would cut its mark off. A blunder in such a section wouldn't show, however small the height's error looks. Its residual is always 0.00, with a tolerance or without.
+- **A row that's entered twice checks itself.** Under two section names it counts as two observations that agree, so neither is `unchecked`, and the errors look smaller than they are.
 - The **redundancy** is the number of used sections whose marks have heights, minus the number of heights that aren't held. The **error of 1 km** is √(Σ(residual² / length) / redundancy) over those sections, before any rounding. A height's error is that × √(equivalent length from its mark to the benchmarks). With redundancy 0 they're `unknown` and `-`, though a benchmark's error is always `0.00`.
 
 These figures are worked out to about 30 digits, and rounded to the nearest from the first 15. That's enough for lengths from 1 m to 100 km. Far outside that range, a very short section's misclosure can be off: by 0.3 mm in a loop of a million sections, with lengths from 1 mm to 100,000 km and differences of 100,000 m.
