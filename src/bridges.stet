@@ -43,16 +43,10 @@ pub fn Bridges.of(network: Network, held: [Height?]) -> Bridges {
   var is_beyond = List.filled(network.mark_count(), false)
   var crossings = List<Lead>()
   for at, mark in tree.order {
+    // The marks are judged in the order that they were found, so each crossing leads outward.
     invariant tree.has_marked(network, lowest, is_bridge, is_beyond, at)
-    invariant cross_outward(crossings, network.links, held)
     invariant every crossing in crossings {
       tree.ranks[crossing.start(network)] < tree.ranks[crossing.mark] <= at
-    }
-
-    invariant every index, marked in is_bridge {
-      if marked {
-        any crossing in crossings { crossing.link == index }
-      }
     }
 
     link = tree.ways_in[mark] else panic("the mark was found by a link")

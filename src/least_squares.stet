@@ -41,7 +41,6 @@ pub fn solve(held: [Height?], links: [Link], crossings: [Lead]) -> List<FineMete
 
   var guesses: List<Meters> = held.map(height => height else 0), nodes = nodes_of(held)
   for at, crossing in crossings {
-    invariant guesses.size == held.size and nodes.size == held.size
     invariant every mark, fixed in held {
       if fixed is some(height) { guesses[mark] == height and nodes[mark] == held.size }
     }

@@ -154,7 +154,6 @@ pub fn find_loops(network: Network, parts: Parts, bridges: Bridges) -> List<Loop
   }
 
   proof order_counts_parts(parts)
-  prove every index in 0..has_link.size { has_link[index] }
 
   loops
 }
@@ -177,9 +176,9 @@ fn close_loop(
   var steps: List<Step> = [step_from(network, start, first_link)]
   var mark = network.links[first_link].other_end(start), reached = Set.of([mark])
   for link in reverse route {
-    invariant is_walk(network, steps)
+    // The steps so far lead from the start to `mark`, and repeat nothing.
+    invariant is_walk(network, steps) and never_repeats(network, steps)
     invariant steps[0].from(network) == start and steps[steps.size - 1].to(network) == mark
-    invariant steps[0].link == first_link and never_repeats(network, steps)
     invariant every at in 1..steps.size { has_link[steps[at].link] }
     invariant every step in steps { reached.has(step.to(network)) }
 

@@ -37,7 +37,8 @@ for name, lines in files.items():
     command += [f"--{name}", name]
 
 report = subprocess.run(command, check=True, stdout=subprocess.PIPE, text=True).stdout
-_, heights, _, used, _, _ = ([row.split() for row in t.splitlines()[2:]] for t in report.split("\n\n"))
+tables = [[row.split() for row in table.splitlines()[2:]] for table in report.split("\n\n")]
+_, heights, _, used, _, _ = tables
 assert [row[0] for row in heights] == list(exact)
 assert all(abs(Fraction(row[1]) * 10_000 - exact[row[0]]) <= Fraction(1, 20) for row in heights)
 assert [row[5] for row in used if row[1][0] == "M"] == ["0.00"] * (SPUR + LOOPS)

@@ -1,5 +1,5 @@
 #!/usr/bin/env python3
-"""Times surveys of 200,000 sections in which many lines meet at one mark, and checks their loops."""
+"""Times surveys of 200,000 sections where many lines meet at one mark, and checks their loops."""
 import math
 import os
 import random
