@@ -1,5 +1,7 @@
 #!/usr/bin/env python3
-"""Times surveys of 200,000 sections where many lines meet at one mark, and checks their loops."""
+"""Times surveys of 200,000 sections where many lines meet at one mark, and checks their loops.
+
+This takes 25 seconds with --thorough. A development build takes far longer on each survey."""
 import math
 import os
 import random
