@@ -3,11 +3,8 @@ import random { Rng }
 import unicode
 import server/scenarios { CommandResult, read_file, run_command, write_file }
 import ./drawn_conditions { Drawn, DrawnTags, draw_condition, draw_tags }
-import ./former_name_cases
-import ./notation_cases
 import ./samples { Row, Sample, extreme_sample_from, rounding, sample_from }
 import ./survey { Kilometers, Meters }
-import ./tolerance_cases as cases
 
 const marks = "mark\nBM\nA\nB\nC\nD\n"
 const benchmarks = "mark,height_m\nBM,100\n"
@@ -547,21 +544,6 @@ test "a loop is over once the allowance shown is less than its misclosure" with 
   })
 }
 
-test "the worked cases for a tolerance give their reports" with scenarios {
-  worked = each(
-    cases.two_benchmarks, cases.missed_benchmark, cases.blunder, cases.spurs, cases.no_redundancy,
-    cases.limits,
-  )
-  with_tool(() => {
-    write_file("m.csv", worked.marks)
-    write_file("b.csv", worked.benchmarks)
-    write_file("s.csv", "{sections.lines()[0]}\n{worked.sections}")
-    write_file("c.txt", worked.condition)
-    expect run_command("{arguments} --tolerance {worked.tolerance}")
-      == CommandResult { stdout: worked.report }
-  })
-}
-
 test "a tolerance only adds to the report" (seed: u64, tolerance: Tolerance) with scenarios {
   var rng = random.new(seed)
   job = draw_job(edit rng)
@@ -629,65 +611,6 @@ test "the checks, the list and the counts follow from the figures that are shown
   })
 }
 
-fn expect_report(worked: former_name_cases.Case) {
-  with_tool(() => {
-    write_file("m.csv", worked.marks)
-    write_file("b.csv", worked.benchmarks)
-    write_file("s.csv", "{sections.lines()[0]}\n{worked.sections}")
-    write_file("c.txt", worked.condition)
-    expect run_command("{arguments} {worked.options}") == CommandResult { stdout: worked.report }
-  })
-}
-
-test "the worked cases for former names give their reports" with scenarios {
-  expect_report(
-    each(
-      former_name_cases.renamed, former_name_cases.three_seasons, former_name_cases.cut_off,
-      former_name_cases.lookalikes,
-    )
-  )
-}
-
-test "a mistake with a former name exits with 1, and names the file and the line" with scenarios {
-  renamed = "mark,former_names\nBM1,\nChurch,K12\n"
-  s1 = "s1,BM1,Church,1.2500,1,2016,DL-2,Kim\n"
-  (marks_file, rows, problem) = each(
-    (
-      renamed + "Mill,K13; K12\n",
-      s1,
-      "m.csv: the former name K12 is given to two marks, on line 4",
-    ),
-    (
-      renamed + "K12,\n",
-      s1,
-      "m.csv: K12 is one mark's present name and another's former name, on line 4",
-    ),
-    (
-      renamed,
-      s1 + "s2,K12,Church,0.0000,0.1,2021,DL-3,Lee\n",
-      "s.csv: the section starts and ends at Church, on line 3",
-    ),
-    (
-      renamed,
-      "s1,BM1,K12,1.2500,1,2016,DL-2,Kim\ns2,k12,BM1,-1.2500,1,2021,DL-3,Lee\n",
-      "s.csv: there's no mark called k12, on line 3",
-    ),
-    (
-      "mark,former_names,former_names\nBM1,,\nChurch,K12,0417\n",
-      s1,
-      "m.csv: the header has 2 columns called former_names",
-    ),
-  )
-
-  with_tool(() => {
-    write_file("m.csv", marks_file)
-    write_file("b.csv", "mark,height_m\nBM1,100.0000\n")
-    write_file("s.csv", "{sections.lines()[0]}\n{rows}")
-    write_file("c.txt", "true\n")
-    expect run_command(arguments) == CommandResult { exit_code: 1, stderr: "adjust: {problem}\n" }
-  })
-}
-
 test "the help mentions the column of former names" with scenarios {
   with_tool(() => { expect run_command("--help").stdout.contains("former_names") })
 }
@@ -734,76 +657,6 @@ test "the report is the same whichever names the rows use, and with no former na
     for path in ["b.csv", "s.csv"] { job.use_any_names(edit rng, path, former_names) }
     expect run_command(command) == plain
   })
-}
-
-test "the worked cases for hyphens give their reports" with scenarios {
-  expect_report(each(notation_cases.pasted_tags, notation_cases.hyphens_everywhere))
-}
-
-test "two marks can't differ only in their hyphens" with scenarios {
-  with_tool(() => {
-    write_file("m.csv", "mark\nA\nK-12\nK\u{2011}12\n")
-    stderr = "adjust: m.csv: the mark K-12 is listed twice, on line 4\n"
-    expect run_command(arguments) == CommandResult { exit_code: 1, stderr }
-  })
-}
-
-const two_names = """
-  section,from,to,difference_m,length_km,epoch,instrument,observer
-  s1,A,K12,1,1,2016,DL-3,Kim
-  s2,A,Church,1.05,1,2019,DL-3,Kim
-
-  """
-
-test "a slip in the header of the former names is refused" with scenarios {
-  heading = each("Former_names", "Former names", "former names", "\"former_names\n\"")
-  with_tool(() => {
-    write_file("m.csv", "mark,{heading}\nA,\nChurch,K12\nK12,\n")
-    write_file("b.csv", "mark,height_m\nA,100\n")
-    write_file("s.csv", two_names)
-    stderr = "adjust: m.csv: column 2 of the header should be spelled former_names\n"
-    expect run_command(arguments) == CommandResult { exit_code: 1, stderr }
-  })
-}
-
-const report_on_two_names = """
-  Condition: true
-  Sections: 2 used, 0 excluded, 0 undecided
-
-  Adjusted heights
-    mark    height (m)
-    A        100.00000  held
-    Church   101.02500
-
-  Cut-off groups: none
-
-  Residuals of the used sections
-    section  from  to      observed (m)  length (km)  residual (mm)
-    s1       A     Church        1.0000        1.000          25.00
-    s2       A     Church        1.0500        1.000         -25.00
-
-  Loop misclosures
-    loop  misclosure (0.1 mm)  length (km)  route
-       1                 -500        2.000  Church [-s2] A [+s1] Church
-
-  Undecided sections: none
-
-  """
-
-test "spaces around former_names, other columns and other files' headers aren't slips"
-    with scenarios {
-  with_tool(() => {
-    write_file("m.csv", "mark, former_names ,former owner\nA,,\nChurch,K12,Parish\n")
-    write_file("b.csv", "mark,height_m,formername\nA,100,x\n")
-    noted = two_names.replace("observer", "observer,Former names").replace("Kim", "Kim,x")
-    write_file("s.csv", noted)
-    write_file("c.txt", "true\n")
-    expect run_command(arguments) == CommandResult { stdout: report_on_two_names }
-  })
-}
-
-test "the worked case for exponents gives its report" with scenarios {
-  expect_report(notation_cases.exponents)
 }
 
 // Writes the same number with its point moved, and an exponent that makes up for that.

@@ -1,22 +1,25 @@
-// The owner's worked cases for other ways to write the same thing, which main.tests runs.
-import ./former_name_cases { Case }
+// The owner's worked cases for other ways to write the same thing.
+import server/scenarios
+import ./runs { Case, Files, sections_header }
 
 // Each kind of hyphen is excluded, but another case isn't.
-pub const pasted_tags = Case {
-  marks: "mark\nA\nB\n",
-  benchmarks: "mark,height_m\nA,100\n",
-  sections: """
-    s1,A,B,1.5001,1,2019,DL-2,Kim
-    s2,A,B,1.5002,1,2019,DL\u{2010}2,Kim
-    s3,A,B,1.5003,1,2019,DL\u{2011}2,Kim
-    s4,A,B,1.5004,1,2019,DL\u{2012}2,Kim
-    s5,A,B,1.5005,1,2019,DL\u{2013}2,Kim
-    s6,A,B,1.5006,1,2019,DL\u{2212}2,Kim
-    s7,A,B,1.5007,1,2019,dl-2,Kim
-    s8,A,B,1.5008,1,2019,DL-3,Kim
+const pasted_tags = Case {
+  files: Files {
+    marks: "mark\nA\nB\n",
+    benchmarks: "mark,height_m\nA,100\n",
+    sections: sections_header + """
+      s1,A,B,1.5001,1,2019,DL-2,Kim
+      s2,A,B,1.5002,1,2019,DL\u{2010}2,Kim
+      s3,A,B,1.5003,1,2019,DL\u{2011}2,Kim
+      s4,A,B,1.5004,1,2019,DL\u{2012}2,Kim
+      s5,A,B,1.5005,1,2019,DL\u{2013}2,Kim
+      s6,A,B,1.5006,1,2019,DL\u{2212}2,Kim
+      s7,A,B,1.5007,1,2019,dl-2,Kim
+      s8,A,B,1.5008,1,2019,DL-3,Kim
 
-    """,
-  condition: "instrument != 'DL-2'\n",
+      """,
+    condition: "instrument != 'DL-2'\n",
+  },
   report: """
     Condition: instrument != 'DL-2'
     Sections: 2 used, 6 excluded, 0 undecided
@@ -43,17 +46,19 @@ pub const pasted_tags = Case {
 }
 
 // Hyphens are mixed in names, former names, signs, tags and the condition.
-pub const hyphens_everywhere = Case {
-  marks: "mark,former_names\nBM\u{2011}1,\nChurch,K\u{2013}12\nMill,\n",
-  benchmarks: "mark,height_m\nBM-1,100\n",
-  sections: """
-    s\u{2010}1,BM\u{2013}1,K-12,1.5,1,2019,DL-3,Kim
-    s2,Church,Mill,\u{2212}0.5,1,2019,DL\u{2011}3,Kim
-    s3,Mill,BM-1,\u{2013}0.9994,1,2019,DL-3,Lee
-    s4,Mill,Church,0.5,1,2019,DL-2,Lee
+const hyphens_everywhere = Case {
+  files: Files {
+    marks: "mark,former_names\nBM\u{2011}1,\nChurch,K\u{2013}12\nMill,\n",
+    benchmarks: "mark,height_m\nBM-1,100\n",
+    sections: sections_header + """
+      s\u{2010}1,BM\u{2013}1,K-12,1.5,1,2019,DL-3,Kim
+      s2,Church,Mill,\u{2212}0.5,1,2019,DL\u{2011}3,Kim
+      s3,Mill,BM-1,\u{2013}0.9994,1,2019,DL-3,Lee
+      s4,Mill,Church,0.5,1,2019,DL-2,Lee
 
-    """,
-  condition: "instrument = 'DL\u{2011}3'\n",
+      """,
+    condition: "instrument = 'DL\u{2011}3'\n",
+  },
   options: "--tolerance 4",
   report: """
     Condition: instrument = 'DL-3'
@@ -88,16 +93,27 @@ pub const hyphens_everywhere = Case {
     """,
 }
 
-// A height, differences and lengths as a spreadsheet writes them.
-pub const exponents = Case {
-  marks: "mark\nA\nB\nC\n",
-  benchmarks: "mark,height_m\nA,1.002345E+02\n",
-  sections: """
-    s1,A,B,1.2E+00,1E+00,2019,DL-3,Kim
-    s2,B,C,-1.25e1,2.00E+00,2019,DL-3,Kim
-    s3,C,A,1.13008E1,1e0,2019,DL-3,Kim
+test "the worked cases for hyphens give their reports" with scenarios {
+  each(pasted_tags, hyphens_everywhere).expect_report()
+}
 
-    """,
+test "two marks can't differ only in their hyphens" with scenarios {
+  files = Files { ..pasted_tags.files, marks: "mark\nA\nK-12\nK\u{2011}12\n" }
+  files.expect_mistake("m.csv: the mark K-12 is listed twice, on line 4")
+}
+
+// A height, differences and lengths as a spreadsheet writes them.
+const exponents = Case {
+  files: Files {
+    marks: "mark\nA\nB\nC\n",
+    benchmarks: "mark,height_m\nA,1.002345E+02\n",
+    sections: sections_header + """
+      s1,A,B,1.2E+00,1E+00,2019,DL-3,Kim
+      s2,B,C,-1.25e1,2.00E+00,2019,DL-3,Kim
+      s3,C,A,1.13008E1,1e0,2019,DL-3,Kim
+
+      """,
+  },
   report: """
     Condition: true
     Sections: 3 used, 0 excluded, 0 undecided
@@ -124,3 +140,5 @@ pub const exponents = Case {
 
     """,
 }
+
+test "the worked case for exponents gives its report" with scenarios { exponents.expect_report() }

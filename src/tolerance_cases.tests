@@ -1,33 +1,28 @@
-// The owner's worked cases for a tolerance, which main.tests runs.
-
-pub data Case {
-  marks: Text,
-  benchmarks: Text,
-  sections: Text,  // without the header
-  condition: Text,
-  tolerance: Text,
-  report: Text,
-}
+// The owner's worked cases for a tolerance.
+import server/scenarios
+import ./runs { Case, Files, sections_header }
 
 // A sound survey with a cut-off group.
-pub const two_benchmarks = Case {
-  marks: "mark\nBM1\nBM2\nChurch\nMill\nBridge\nQuarry\nTower\nWell\n",
-  benchmarks: "mark,height_m\nBM1,102.3150\nBM2,110.0420\n",
-  sections: """
-    s1,BM1,Church,3.2114,1.2,2019,DL-3,Kim
-    s2,Church,Mill,-1.0852,0.8,2019,DL-3,Kim
-    s3,BM1,Mill,2.1249,1.5,2021,NA-2,Lee
-    s4,Mill,BM2,5.6031,2.1,2021,NA-2,
-    s5,Mill,Bridge,-4.4402,0.9,2020,DL-2,Lee
-    s6,Bridge,Quarry,7.9015,1.1,2022,DL-3,Kim
-    s7,Quarry,Bridge,-7.9021,1.1,2022,DL-3,Lee
-    s8,Quarry,Tower,12.3307,0.6,2022,DL-3,Kim
-    s9,BM2,Tower,10.1905,2.4,2016,DL-3,Ortiz
-    s10,Church,Well,-0.7730,0.3,2020,,Ortiz
+const two_benchmarks = Case {
+  files: Files {
+    marks: "mark\nBM1\nBM2\nChurch\nMill\nBridge\nQuarry\nTower\nWell\n",
+    benchmarks: "mark,height_m\nBM1,102.3150\nBM2,110.0420\n",
+    sections: sections_header + """
+      s1,BM1,Church,3.2114,1.2,2019,DL-3,Kim
+      s2,Church,Mill,-1.0852,0.8,2019,DL-3,Kim
+      s3,BM1,Mill,2.1249,1.5,2021,NA-2,Lee
+      s4,Mill,BM2,5.6031,2.1,2021,NA-2,
+      s5,Mill,Bridge,-4.4402,0.9,2020,DL-2,Lee
+      s6,Bridge,Quarry,7.9015,1.1,2022,DL-3,Kim
+      s7,Quarry,Bridge,-7.9021,1.1,2022,DL-3,Lee
+      s8,Quarry,Tower,12.3307,0.6,2022,DL-3,Kim
+      s9,BM2,Tower,10.1905,2.4,2016,DL-3,Ortiz
+      s10,Church,Well,-0.7730,0.3,2020,,Ortiz
 
-    """,
-  condition: "epoch >= 2019 and instrument != 'DL-2'\n",
-  tolerance: "4",
+      """,
+    condition: "epoch >= 2019 and instrument != 'DL-2'\n",
+  },
+  options: "--tolerance 4",
   report: """
     Condition: epoch >= 2019 and instrument != 'DL-2'
     Sections: 7 used, 2 excluded, 1 undecided
@@ -75,18 +70,19 @@ pub const two_benchmarks = Case {
 }
 
 // A line misses its second benchmark by 100 mm, and is in no loop.
-pub const missed_benchmark = Case {
-  marks: "mark\nBM1\nBM2\nBM3\nA\nB\n",
-  benchmarks: "mark,height_m\nBM1,100\nBM2,103\nBM3,105\n",
-  sections: """
-    s1,BM1,A,1.0000,1,2020,DL-3,Kim
-    s2,B,A,-1.0500,2,2020,DL-3,Kim
-    s3,B,BM2,1.0500,1,2020,DL-3,Kim
-    s4,BM2,BM3,2.0030,2.25,2021,NA-2,Lee
+const missed_benchmark = Case {
+  files: Files {
+    marks: "mark\nBM1\nBM2\nBM3\nA\nB\n",
+    benchmarks: "mark,height_m\nBM1,100\nBM2,103\nBM3,105\n",
+    sections: sections_header + """
+      s1,BM1,A,1.0000,1,2020,DL-3,Kim
+      s2,B,A,-1.0500,2,2020,DL-3,Kim
+      s3,B,BM2,1.0500,1,2020,DL-3,Kim
+      s4,BM2,BM3,2.0030,2.25,2021,NA-2,Lee
 
-    """,
-  condition: "true\n",
-  tolerance: "4",
+      """,
+  },
+  options: "--tolerance 4",
   report: """
     Condition: true
     Sections: 4 used, 0 excluded, 0 undecided
@@ -126,21 +122,23 @@ pub const missed_benchmark = Case {
 }
 
 // A blunder of 30 mm in s5 puts its neighbors over too.
-pub const blunder = Case {
-  marks: "mark\nBM\nA\nB\nC\n",
-  benchmarks: "mark,height_m\nBM,50\n",
-  sections: """
-    s1,BM,A,1.0004,1.2,2019,DL-3,Kim
-    s2,BM,B,2.4997,1.7,2019,DL-3,Kim
-    s3,BM,C,-0.7502,0.9,2021,NA-2,Lee
-    s4,A,B,1.5006,1.1,2021,NA-2,Lee
-    s5,B,C,-3.2199,1.4,2022.5,DL-3,
-    s6,C,A,1.7495,2.3,2022,DL-3,Ortiz
-    s7,B,C,-3.2501,1.4,2016,DL-3,Kim
+const blunder = Case {
+  files: Files {
+    marks: "mark\nBM\nA\nB\nC\n",
+    benchmarks: "mark,height_m\nBM,50\n",
+    sections: sections_header + """
+      s1,BM,A,1.0004,1.2,2019,DL-3,Kim
+      s2,BM,B,2.4997,1.7,2019,DL-3,Kim
+      s3,BM,C,-0.7502,0.9,2021,NA-2,Lee
+      s4,A,B,1.5006,1.1,2021,NA-2,Lee
+      s5,B,C,-3.2199,1.4,2022.5,DL-3,
+      s6,C,A,1.7495,2.3,2022,DL-3,Ortiz
+      s7,B,C,-3.2501,1.4,2016,DL-3,Kim
 
-    """,
-  condition: "epoch >= 2019\n",
-  tolerance: "4",
+      """,
+    condition: "epoch >= 2019\n",
+  },
+  options: "--tolerance 4",
   report: """
     Condition: epoch >= 2019
     Sections: 6 used, 1 excluded, 0 undecided
@@ -187,22 +185,24 @@ pub const blunder = Case {
 }
 
 // A loop at the end of a spur checks its sections, but not its heights.
-pub const spurs = Case {
-  marks: "mark\nBM\nA\nB\nC\nD\n",
-  benchmarks: "mark,height_m\nBM,20\n",
-  sections: """
-    s1,BM,A,1.0000,1,2020,DL-3,Kim
-    s2,A,BM,-1.0020,1,2020,DL-3,Kim
-    s3,A,B,2.0000,3.5,2020,DL-3,Kim
-    s4,B,C,0.5000,1,2020,DL-3,Lee
-    s5,C,B,-0.4990,1,2020,DL-3,Lee
-    s6,C,BM,-3.5000,4,2020,DL-2,Lee
-    s7,B,BM,-3.0000,4,2020,,Lee
-    s8,D,BM,0.2500,0.25,2020,DL-3,Kim
+const spurs = Case {
+  files: Files {
+    marks: "mark\nBM\nA\nB\nC\nD\n",
+    benchmarks: "mark,height_m\nBM,20\n",
+    sections: sections_header + """
+      s1,BM,A,1.0000,1,2020,DL-3,Kim
+      s2,A,BM,-1.0020,1,2020,DL-3,Kim
+      s3,A,B,2.0000,3.5,2020,DL-3,Kim
+      s4,B,C,0.5000,1,2020,DL-3,Lee
+      s5,C,B,-0.4990,1,2020,DL-3,Lee
+      s6,C,BM,-3.5000,4,2020,DL-2,Lee
+      s7,B,BM,-3.0000,4,2020,,Lee
+      s8,D,BM,0.2500,0.25,2020,DL-3,Kim
 
-    """,
-  condition: "instrument in ('DL-3', 'DL3')\n",
-  tolerance: "2.5",
+      """,
+    condition: "instrument in ('DL-3', 'DL3')\n",
+  },
+  options: "--tolerance 2.5",
   report: """
     Condition: instrument in ('DL-3', 'DL3')
     Sections: 6 used, 1 excluded, 1 undecided
@@ -246,15 +246,16 @@ pub const spurs = Case {
 }
 
 // With nothing to spare, the errors are unknown.
-pub const no_redundancy = Case {
-  marks: "mark\nBM\nA\nB\n",
-  benchmarks: "mark,height_m\nBM,10\n",
-  sections: """
-    s1,BM,A,1.2345,2,2020,DL-3,Kim
+const no_redundancy = Case {
+  files: Files {
+    marks: "mark\nBM\nA\nB\n",
+    benchmarks: "mark,height_m\nBM,10\n",
+    sections: sections_header + """
+      s1,BM,A,1.2345,2,2020,DL-3,Kim
 
-    """,
-  condition: "true\n",
-  tolerance: "1000",
+      """,
+  },
+  options: "--tolerance 1000",
   report: """
     Condition: true
     Sections: 1 used, 0 excluded, 0 undecided
@@ -286,22 +287,23 @@ pub const no_redundancy = Case {
 }
 
 // Misclosures at the allowance and just over, the least allowance, and a cut-off loop.
-pub const limits = Case {
-  marks: "mark\nBM\nA\nB\nC\nP\nQ\n",
-  benchmarks: "mark,height_m\nBM,0\n",
-  sections: """
-    s1,BM,A,1.0000,1,2020,DL-3,Kim
-    s2,A,BM,-0.9920,3,2020,DL-3,Kim
-    s3,BM,B,2.0000,1,2020,DL-3,Kim
-    s4,B,BM,-2.0057,0.99,2020,DL-3,Kim
-    s5,BM,C,0.1000,0.00002,2020,DL-3,Kim
-    s6,C,BM,-0.1001,0.00008,2020,DL-3,Kim
-    s7,P,Q,3.0000,2,2021,NA-2,Lee
-    s8,Q,P,-2.9500,2,2021,NA-2,Lee
+const limits = Case {
+  files: Files {
+    marks: "mark\nBM\nA\nB\nC\nP\nQ\n",
+    benchmarks: "mark,height_m\nBM,0\n",
+    sections: sections_header + """
+      s1,BM,A,1.0000,1,2020,DL-3,Kim
+      s2,A,BM,-0.9920,3,2020,DL-3,Kim
+      s3,BM,B,2.0000,1,2020,DL-3,Kim
+      s4,B,BM,-2.0057,0.99,2020,DL-3,Kim
+      s5,BM,C,0.1000,0.00002,2020,DL-3,Kim
+      s6,C,BM,-0.1001,0.00008,2020,DL-3,Kim
+      s7,P,Q,3.0000,2,2021,NA-2,Lee
+      s8,Q,P,-2.9500,2,2021,NA-2,Lee
 
-    """,
-  condition: "true\n",
-  tolerance: "4",
+      """,
+  },
+  options: "--tolerance 4",
   report: """
     Condition: true
     Sections: 8 used, 0 excluded, 0 undecided
@@ -350,4 +352,8 @@ pub const limits = Case {
     Undecided sections: none
 
     """,
+}
+
+test "the worked cases for a tolerance give their reports" with scenarios {
+  each(two_benchmarks, missed_benchmark, blunder, spurs, no_redundancy, limits).expect_report()
 }
