@@ -1,6 +1,7 @@
 // Draws conditions and tags, and says what they mean in the words of README.md and NOTES.md. It
 // shares nothing with the program or with `filters`.
 import random { Rng }
+import ./draws { pick }
 
 // They're in this order so that `and` is the least of its sides, and `or` is the greatest.
 pub type Answer = no | unknown | yes
@@ -55,10 +56,6 @@ pub const years: List<Year> = [
 
 pub const names: List<Text> = ["DL-2", "dl-2", "DL-20", "DL_2", "Kim", "O'Kim", "Éa", "éa", "null"]
 pub const patterns: List<Text> = ["", "%", "dl", "L-2", "DL_2", "d%0", "%kim", "_A", "é%", "%-_"]
-
-fn pick<T: Copy>(edit rng: Rng, items: [T]) -> T {
-  rng.choice(items) else panic("there's always a choice")
-}
 
 pub fn draw_tags(edit rng: Rng) -> DrawnTags {
   DrawnTags {

@@ -1,4 +1,5 @@
 import random { Rng }
+import ./draws { pick }
 
 const header = "section,from,to,difference_m,length_km,epoch,instrument,observer\n"
 
@@ -172,8 +173,6 @@ const other_cells: List<Text> = [
 ]
 
 const spaces: List<Text> = ["", "", " ", "\t ", "\u{a0}"]
-
-fn pick(edit rng: Rng, texts: [Text]) -> Text { rng.choice(texts) else panic("there's a choice") }
 
 // `refused_row` is the line that starts the first row which the rule on commas refuses.
 data File { text: Text = "", refused_row: Int? = none }

@@ -3,6 +3,8 @@ import random { Rng }
 import unicode
 import server/scenarios { CommandResult, read_file, run_command, write_file }
 import ./drawn_conditions { Drawn, DrawnTags, draw_condition, draw_tags }
+import ./draws { pick }
+import ./printed { number, printed_rows, printed_warnings, whole_number }
 import ./samples { Row, Sample, extreme_sample_from, rounding, sample_from }
 import ./survey { Kilometers, Meters }
 
@@ -167,14 +169,6 @@ test "a mistyped value gets a warning, and the rest of the report is unchanged" 
   with_tool(() => {
     expect run_on(two_crews, "epoch >= 2019 and instrument != 'DL2'\n")
       == CommandResult { stdout: summary + tables_of_two_crews }
-  })
-}
-
-// Returns what the report's lines after `Sections:` say that no section has.
-fn printed_warnings(outcome: CommandResult) -> List<Text> {
-  expect outcome.exit_code == 0 and outcome.stderr == ""
-  outcome.stdout.cut_text("\n\n").0.lines()[2..].map(line => {
-    "{line.strip_prefix("Warning: no section has ") else panic("{line} isn't a warning")}"
   })
 }
 
@@ -355,16 +349,6 @@ fn Job.section_cells(self, index: Size) -> List<Text> {
   ["s{index}", @names[@sample.rows[index].from], @names[@sample.rows[index].to]]
 }
 
-// Returns the words in each row of the report's table that has this title.
-fn printed_rows(report: Str, title: Str) -> List<List<Text>> {
-  printed = report.split_text("\n\n").first_where(part => part.starts_with(title))
-    else panic("the report has every table")
-  lines = printed.lines()
-  lines[min(2, lines.size)..].map(line => line.words().map(word => "{word}"))
-}
-
-fn number(text: Str) -> F64 { text.to_float() else panic("{text} isn't a number") }
-
 fn Job.expect_marks(self, report: Str, exact: [F64]) {
   var groups = List<List<Text>>(), heights = printed_rows(report, "Adjusted heights")
   for index, group in @sample.parts_without_benchmark() {
@@ -480,7 +464,7 @@ fn disguised(edit rng: Rng, text: Str, is_csv: Bool) -> Text {
     if c == ' ' {
       written.push_char(draw_char(edit rng, "Zs"))
     } else if c == '-' {
-      written.push_char(rng.choice(hyphens) else panic("there's a choice"))
+      written.push_char(pick(edit rng, hyphens))
     } else {
       written.add(if rng.chance(0.5) { unicode.nfd("{c}") } else { "{c}" })
     }
@@ -568,8 +552,6 @@ test "a tolerance only adds to the report" (seed: u64, tolerance: Tolerance) wit
   })
 }
 
-fn whole_number(text: Str) -> Int { text.to_int() else panic("{text} isn't a whole number") }
-
 // Returns the check that a printed misclosure and allowance call for.
 fn check_for(figures: [Text]) -> Text {
   if figures == ["-", "-"] { return "unchecked" }
@@ -630,7 +612,7 @@ fn Job.use_any_names(self, edit rng: Rng, path: Str, former_names: [List<Text>])
   for edit row in rows {
     for edit cell in row {
       mark = @names.find(cell) else continue
-      cell = rng.choice(former_names[mark] + [cell]) else panic("it has its present name")
+      cell = pick(edit rng, former_names[mark] + [cell])
     }
   }
 
