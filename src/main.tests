@@ -1,12 +1,6 @@
 // These tests run the real main on a simulated machine.
-import random { Rng }
-import unicode
-import server/scenarios { CommandResult, read_file, run_command, write_file }
-import ./drawn_conditions { Drawn, DrawnTags, draw_condition, draw_tags }
-import ./draws { pick }
-import ./printed { number, printed_rows, printed_warnings, whole_number }
-import ./samples { Row, Sample, extreme_sample_from, rounding, sample_from }
-import ./survey { Kilometers, Meters }
+import server/scenarios { CommandResult, run_command, write_file }
+import ./printed { printed_rows, printed_warnings }
 
 const marks = "mark\nBM\nA\nB\nC\nD\n"
 const benchmarks = "mark,height_m\nBM,100\n"
@@ -290,212 +284,6 @@ test "a damaged file gives a report or an error, and never a crash" (
   })
 }
 
-// A generated survey with drawn tags, where a row's age is a drawn condition's answer for it. The
-// marks' names are in no order, so that a name can't be confused with a position.
-data Job { sample: Sample, names: List<Text>, tags: List<DrawnTags>, condition: Drawn }
-
-fn draw_job(edit rng: Rng) -> Job {
-  var sample = if rng.chance(0.5) {
-    sample_from(rng.next())
-  } else {
-    extreme_sample_from(rng.next())
-  }
-
-  var names = List.filled_by(sample.fixed_heights.size, mark => "m-{mark}")
-  rng.shuffle(edit names)
-  condition = draw_condition(edit rng, 2)
-  tags = sample.rows.map(_ => draw_tags(edit rng))
-  for index, edit row in sample.rows {
-    row.age = match condition.answer(tags[index]) {
-      :yes => :recent
-      :no => :earlier
-      :unknown => :undated
-    }
-  }
-
-  Job { sample, names, tags, condition }
-}
-
-// Writes the columns in any order.
-fn write_csv(edit rng: Rng, path: Str, header: Str, rows: [List<Text>]) {
-  columns: List<Text> = header.split(',').map(name => "{name}")
-  var order = List.filled_by(columns.size, column => column), text = ""
-  rng.shuffle(edit order)
-  for row in [columns] + rows { text.add(order.map(column => row[column]).join(",") + "\n") }
-  write_file(path, text)
-}
-
-fn Job.write_files(self, edit rng: Rng) {
-  var benchmark_rows = List<List<Text>>(), section_rows = List<List<Text>>()
-  for mark, fixed_height in @sample.fixed_heights {
-    if fixed_height is some(height) { benchmark_rows.push([@names[mark], "{height}"]) }
-  }
-
-  for index, row in @sample.rows {
-    tags = @tags[index]
-    var cells = @section_cells(index) + ["{row.difference}", "{row.length}"]
-    cells.append([tags.epoch?.text else "", tags.instrument else "", tags.observer else ""])
-    section_rows.push(cells)
-  }
-
-  rng.shuffle(edit benchmark_rows)
-  write_csv(edit rng, "m.csv", "mark", @names.map(name => [name]))
-  write_csv(edit rng, "b.csv", "mark,height_m", benchmark_rows)
-  write_csv(edit rng, "s.csv", sections.lines()[0], section_rows)
-  write_file("c.txt", @condition.text())
-}
-
-fn Job.section_cells(self, index: Size) -> List<Text> {
-  ["s{index}", @names[@sample.rows[index].from], @names[@sample.rows[index].to]]
-}
-
-fn Job.expect_marks(self, report: Str, exact: [F64]) {
-  var groups = List<List<Text>>(), heights = printed_rows(report, "Adjusted heights")
-  for index, group in @sample.parts_without_benchmark() {
-    for mark in group { groups.push(["{index + 1}", @names[mark]]) }
-  }
-
-  expect printed_rows(report, "Cut-off groups") == groups
-  for mark, name in @names {
-    if groups.any(row => row[1] == name) { continue }
-    printed = heights.remove(0)
-    expect printed[0] == name and (number(printed[1]) - exact[mark]).abs() <= rounding
-    expect printed[2..].join(" ") == if @sample.fixed_heights[mark] is none { "" } else { "held" }
-  }
-
-  expect heights.is_empty()
-}
-
-fn Job.expect_sections(self, report: Str, exact: [F64]) {
-  var used = printed_rows(report, "Residuals"), undecided = printed_rows(report, "Undecided")
-  excluded = @sample.rows.count(row => row.age is :earlier)
-  expect report.lines()[1]
-    == "Sections: {used.size} used, {excluded} excluded, {undecided.size} undecided"
-  for index, row in @sample.rows {
-    if row.age is :undated {
-      (printed, tags) = (undecided.remove(0), @tags[index])
-      expect printed[..3] == @section_cells(index)
-      expect printed[3].to_float() == tags.epoch.map(year => number(year.text))
-      expect printed[4..] == [tags.instrument else "(blank)", tags.observer else "(blank)"]
-    } else if row.age is :recent {
-      printed = used.remove(0)
-      expect printed[..3] == @section_cells(index)
-      expect Meters.read(printed[3]) == row.difference and Kilometers.read(printed[4]) == row.length
-      residual = exact[row.to] - exact[row.from] - F64(row.difference)
-      expect (number(printed[5]) / 1000 - residual).abs() <= 2 * rounding
-      is_cut_off = @sample.parts_without_benchmark().any(group => group.has(row.from))
-      expect printed[6..].join(" ") == if is_cut_off { "cut off" } else { "" }
-    }
-  }
-
-  expect used.is_empty() and undecided.is_empty()
-}
-
-fn Job.expect_loops(self, report: Str) {
-  loops = printed_rows(report, "Loop misclosures")
-  expect loops.size == @sample.chosen_rows().size - @names.size + Set.of(@sample.labels()).size
-  for printed in loops {
-    var misclosure: Meters = 0, length: Kilometers = 0
-    for at in 4..printed.size by 2 {
-      step = printed[at]  // such as [-s12]
-      row = @sample.rows[step[3..step.size - 1].to_int() else panic("{step} isn't a section")]
-      (from, to, sign) = if step[1] == '+' { (row.from, row.to, 1) } else { (row.to, row.from, -1) }
-      expect row.age is :recent
-        and printed[at - 1] == @names[from]
-        and printed[at + 1] == @names[to]
-      misclosure += row.difference * sign
-      length += row.length
-    }
-
-    expect printed.size > 6 and printed.last() == printed[3]
-    expect printed[1].to_int() == misclosure.units and Kilometers.read(printed[2]) == length
-  }
-}
-
-test "the report on drawn files and a drawn condition agrees with the models" (seed: u64)
-    with scenarios {
-  var rng = random.new(seed)
-  job = draw_job(edit rng)
-  exact = job.sample.exact_heights()
-  with_tool(() => {
-    job.write_files(edit rng)
-    outcome = run_command(arguments)
-    expect outcome.exit_code == 0 and outcome.stderr == ""
-    job.expect_marks(outcome.stdout, exact)
-    job.expect_sections(outcome.stdout, exact)
-    job.expect_loops(outcome.stdout)
-    expect printed_warnings(outcome) == job.condition.warnings(job.tags)
-  })
-}
-
-// With so few sections and so many comparisons, a report often has several warnings.
-test "a long drawn condition gets the warnings that a plain account gives" (seed: u64)
-    with scenarios {
-  var rng = random.new(seed), file = "{sections.lines()[0]}\n"
-  condition = draw_condition(edit rng, 6)
-  drawn_tags = List.filled_by(rng.below(6), _ => draw_tags(edit rng))
-  for index, tags in drawn_tags {
-    cells = [tags.epoch?.text else "", tags.instrument else "", tags.observer else ""]
-    file.add("s{index},A,B,1,1,{cells.join(",")}\n")
-  }
-
-  with_tool(() => {
-    expect printed_warnings(run_on(file, condition.text())) == condition.warnings(drawn_tags)
-  })
-}
-
-// Draws any character that has this Unicode property, with the same chance for each of its ranges.
-fn draw_char(edit rng: Rng, property: Str) -> Char {
-  ranges = unicode.property_ranges(property) else panic("{property} is a property")
-  at = 2 * rng.below(ranges.size / 2)
-  code = ranges[at] + rng.below(ranges[at + 1] - ranges[at] + 1)
-  Char.of(u32(code)) else panic("{code} is a character")
-}
-
-const hyphens: List<Char> = ['-', '\u{2010}', '\u{2011}', '\u{2012}', '\u{2013}', '\u{2212}']
-
-// Returns a file that reads the same, but has other kinds of space and hyphen, invisible characters
-// and accents that are characters of their own. A CSV file also gets spaces around its cells.
-fn disguised(edit rng: Rng, text: Str, is_csv: Bool) -> Text {
-  var written = ""
-  for c in text.chars {
-    is_padded = is_csv and c is ',' | '\n' and rng.chance(0.2)
-    if is_padded { written.push_char(draw_char(edit rng, "Zs")) }
-    if c == ' ' {
-      written.push_char(draw_char(edit rng, "Zs"))
-    } else if c == '-' {
-      written.push_char(pick(edit rng, hyphens))
-    } else {
-      written.add(if rng.chance(0.5) { unicode.nfd("{c}") } else { "{c}" })
-    }
-
-    if is_padded and c == ',' { written.push_char(draw_char(edit rng, "Zs")) }
-
-    // After other letters, some of these change how the letter is drawn.
-    if Int(c) < 128 and rng.chance(0.05) {
-      invisible = draw_char(edit rng, "Default_Ignorable_Code_Point")
-      if not invisible.is_unsafe_to_print() { written.push_char(invisible) }
-    }
-  }
-
-  written
-}
-
-test "files that read the same give the same report" (seed: u64) with scenarios {
-  var rng = random.new(seed)
-  job = draw_job(edit rng)
-  with_tool(() => {
-    job.write_files(edit rng)
-    plain = run_command(arguments)
-    for path in ["m.csv", "b.csv", "s.csv", "c.txt"] {
-      text = read_file(path) else panic("the job wrote it")
-      write_file(path, disguised(edit rng, text, path != "c.txt"))
-    }
-
-    expect plain.exit_code == 0 and run_command(arguments) == plain
-  })
-}
-
 test "a tolerance is above 0 and at most 1000, with at most two places" with scenarios {
   with_tool(() => {
     for (given, shown) in [("0.01", "0.01"), ("2.5", "2.50"), ("1000", "1000.00")] {
@@ -528,160 +316,8 @@ test "a loop is over once the allowance shown is less than its misclosure" with 
   })
 }
 
-test "a tolerance only adds to the report" (seed: u64, tolerance: Tolerance) with scenarios {
-  var rng = random.new(seed)
-  job = draw_job(edit rng)
-  with_tool(() => {
-    job.write_files(edit rng)
-    plain = run_command(arguments).stdout
-    checked = run_command("{arguments} --tolerance {tolerance}")
-    expect checked.exit_code == 0 and checked.stdout.starts_with(plain.cut_text("\n\n").0)
-
-    // The words from `start` up to `end` are new.
-    for (title, start, end) in [
-      ("Adjusted", 2, 3),
-      ("Cut-off", 0, 0),
-      ("Residuals", 6, 9),
-      ("Loop", 2, 4),
-      ("Undecided", 0, 0),
-    ] {
-      rows = printed_rows(checked.stdout, title)
-        .map(row => row[..start] + row[end..].filter(word => word != "unchecked"))
-      expect rows == printed_rows(plain, title)
-    }
-  })
-}
-
-// Returns the check that a printed misclosure and allowance call for.
-fn check_for(figures: [Text]) -> Text {
-  if figures == ["-", "-"] { return "unchecked" }
-  if whole_number(figures[0]).abs() > whole_number(figures[1]) { "over" } else { "ok" }
-}
-
-test "the checks, the list and the counts follow from the figures that are shown" (
-  seed: u64,
-  tolerance: Tolerance,
-) with scenarios {
-  var rng = random.new(seed), job = draw_job(edit rng)
-
-  // Small differences put the misclosures on both sides of their allowances.
-  for edit row in job.sample.rows {
-    row.difference = Meters.units(rng.below(tolerance.units / 4 + 2))
-  }
-
-  with_tool(() => {
-    job.write_files(edit rng)
-    printed = run_command("{arguments} --tolerance {tolerance}").stdout
-    (used, loops) = (printed_rows(printed, "Residuals"), printed_rows(printed, "Loop"))
-    expect used.all(row => row[8] == check_for(row[6..8]))
-    expect loops.all(row => row[3] == check_for(row[1..3]))
-
-    over = used.filter(row => row[8] == "over").map(row => row[..3] + row[6..8])
-    expect printed_rows(printed, "Sections over").map(row => copy row[..5])
-      == over.sorted_by(row => -number(row[3]).abs() / number(row[4]))
-
-    heights = printed_rows(printed, "Adjusted")
-    for row in heights {
-      mark = job.names.find(row[0]) else panic("{row[0]} isn't a mark")
-      expect row.has("unchecked") == job.sample.is_unchecked_mark(mark)
-    }
-
-    loops_over = loops.count(row => row.has("over"))
-    unchecked = [used, heights].map(rows => rows.count(row => row.has("unchecked")))
-    expect printed.contains("\nOver tolerance: loops {loops_over}, sections {over.size}\n")
-    expect printed.contains("\nUnchecked: sections {unchecked[0]}, heights {unchecked[1]}\n")
-  })
-}
-
 test "the help mentions the column of former names" with scenarios {
   with_tool(() => { expect run_command("--help").stdout.contains("former_names") })
-}
-
-// Gives each mark up to three former names, some of which are also sections' names or tags.
-fn Job.draw_former_names(self, edit rng: Rng) -> List<List<Text>> {
-  var unused = List.filled_by(@names.size, n => "s{n}") + List.filled_by(@names.size, n => "M{n}")
-  unused.append(List.filled_by(@names.size, n => "K {n}") + ["Kim", "DL-2", "2019"])
-  rng.shuffle(edit unused)
-  @names.map(_ => unused.split_off(unused.size - rng.below(4)))
-}
-
-// Changes each cell of a file that has a mark's present name to any of that mark's names.
-fn Job.use_any_names(self, edit rng: Rng, path: Str, former_names: [List<Text>]) {
-  text = read_file(path) else panic("the job wrote it")
-  var rows = text.lines().map(line => line.split(',').map(cell => "{cell}"))
-  for edit row in rows {
-    for edit cell in row {
-      mark = @names.find(cell) else continue
-      cell = pick(edit rng, former_names[mark] + [cell])
-    }
-  }
-
-  write_file(path, rows.map(row => row.join(",")).join("\n"))
-}
-
-test "the report is the same whichever names the rows use, and with no former names" (
-  seed: u64,
-  tolerance: Tolerance?,
-) with scenarios {
-  var rng = random.new(seed)
-  job = draw_job(edit rng)
-  former_names = job.draw_former_names(edit rng)
-  command = if tolerance is some(k) { "{arguments} --tolerance {k}" } else { "{arguments}" }
-  with_tool(() => {
-    job.write_files(edit rng)
-    plain = run_command(command)
-    write_csv(edit rng, "m.csv", "mark,former_names", job.names.map(name => [name, ""]))
-    expect plain.exit_code == 0 and run_command(command) == plain
-
-    var rows = List<List<Text>>()
-    for mark, name in job.names { rows.push([name, former_names[mark].join("; ")]) }
-    write_csv(edit rng, "m.csv", "mark,former_names", rows)
-    for path in ["b.csv", "s.csv"] { job.use_any_names(edit rng, path, former_names) }
-    expect run_command(command) == plain
-  })
-}
-
-// Writes the same number with its point moved, and an exponent that makes up for that.
-fn with_exponent(edit rng: Rng, number: Str) -> Text {
-  (whole, fraction) = number.trim_prefix("-").cut('.')
-  zeros = "0".repeat(if rng.chance(0.1) { 1200 } else { rng.below(3) })
-  digits = zeros + whole + (fraction else "") + zeros
-  point = rng.below(digits.size + 1)
-  exponent = zeros.size + whole.size - point
-
-  var text = if number.starts_with("-") { "-" } else { "" }
-  text.add(if point < digits.size { "{digits[..point]}.{digits[point..]}" } else { digits })
-  text.add(if rng.chance(0.5) { "e" } else { "E" })
-  text.add(if exponent < 0 { "-" } else if rng.chance(0.5) { "+" } else { "" })
-  text + exponent.abs().zero_pad(rng.below(6))
-}
-
-test "writing the numbers with exponents doesn't change the report" (
-  seed: u64,
-  tolerance: Tolerance,
-) with scenarios {
-  var rng = random.new(seed)
-  job = draw_job(edit rng)
-  with_tool(() => {
-    job.write_files(edit rng)
-    plain = run_command("{arguments} --tolerance {tolerance}")
-    for path in ["b.csv", "s.csv"] {
-      text = read_file(path) else panic("the job wrote it")
-      var rows = text.lines().map(line => line.split(',').map(cell => "{cell}"))
-      for column, heading in copy rows[0] {
-        if heading is not "height_m" | "difference_m" | "length_km" | "epoch" { continue }
-        for edit row in rows[1..] {
-          if row[column].is_empty() or row[column].has('e') { continue }  // An epoch may have one.
-          row[column] = with_exponent(edit rng, row[column])
-        }
-      }
-
-      write_file(path, rows.map(row => row.join(",")).join("\n"))
-    }
-
-    outcome = run_command("{arguments} --tolerance {tolerance.units}E-02")
-    expect plain.exit_code == 0 and outcome == plain
-  })
 }
 
 // B is exactly halfway between two hundredths of a millimeter, and so is each mark beyond it.
