@@ -1,4 +1,4 @@
-// The owner's worked cases for former names.
+// Worked cases for former names.
 import server/scenarios
 import ./runs { Case, Files, sections_header }
 

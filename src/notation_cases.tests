@@ -1,5 +1,6 @@
-// The owner's worked cases for other ways to write the same thing.
+// Worked cases for other ways to write the same thing.
 import server/scenarios
+import ./adjustment_cases { every_table }
 import ./runs { Case, Files, sections_header }
 
 // Each kind of hyphen is excluded, but another case isn't.
@@ -142,3 +143,24 @@ const exponents = Case {
 }
 
 test "the worked case for exponents gives its report" with scenarios { exponents.expect_report() }
+
+test "a tag is chosen by how it reads, and not by what can't be seen in it" with scenarios {
+  (tag, quoted, counts) = each(
+    ("DL-2\u{a0}", "DL-2", "0 used, 1 excluded, 0 undecided"),
+    ("\u{a0}", "DL-2", "0 used, 0 excluded, 1 undecided"),
+    ("DL\u{a0}2", "DL 2", "0 used, 1 excluded, 0 undecided"),
+    ("DL-2\u{200b}", "DL-2", "0 used, 1 excluded, 0 undecided"),
+    ("DL-2", "DL-\u{ad}2", "0 used, 1 excluded, 0 undecided"),
+    ("Mu\u{308}ller", "M\u{fc}ller", "0 used, 1 excluded, 0 undecided"),
+    ("M\u{fc}ller", "Mu\u{308}ller", "0 used, 1 excluded, 0 undecided"),
+    ("M\u{fc}ller", "Muller", "1 used, 0 excluded, 0 undecided"),
+  )
+
+  files = Files {
+    ..every_table.files,
+    sections: "{sections_header}s1,BM,A,1,1,2019,{tag},Kim\n",
+    condition: "instrument != '{quoted}'",
+  }
+
+  expect (tag, files.run().stdout.lines()[1]) == (tag, "Sections: {counts}")
+}

@@ -1,5 +1,6 @@
-// The owner's worked cases for a tolerance.
+// Worked cases for a tolerance.
 import server/scenarios
+import ./adjustment_cases { every_table }
 import ./runs { Case, Files, sections_header }
 
 // A sound survey with a cut-off group.
@@ -356,4 +357,16 @@ const limits = Case {
 
 test "the worked cases for a tolerance give their reports" with scenarios {
   each(two_benchmarks, missed_benchmark, blunder, spurs, no_redundancy, limits).expect_report()
+}
+
+test "a loop is over once the allowance shown is less than its misclosure" with scenarios {
+  (tolerance, figures) = each(("1.71", "30  ok  "), ("1.70", "29  over"))
+  printed = """
+    Loop misclosures
+      loop  misclosure (0.1 mm)  allowed (0.1 mm)  check  length (km)  route
+         1                  -30                {figures}         3.000  A [+s2] BM [+s1] A
+
+    """
+
+  expect every_table.files.run("--tolerance {tolerance}").stdout.contains(printed)
 }

@@ -1,0 +1,121 @@
+// Worked cases for the main job, some of which other tests start from.
+import server/scenarios
+import ./printed { printed_rows }
+import ./runs { Case, Files, sections_header }
+
+// The report has a warning, and a row in every table.
+pub const every_table = Case {
+  files: Files {
+    marks: "mark\nBM\nA\nB\nC\nD\n",
+    benchmarks: "mark,height_m\nBM,100\n",
+    sections: sections_header + """
+      s1,BM,A,1.0000,1,2019,DL-3,Kim
+      s2,A,BM,-1.0030,2,2020,DL-3,
+      s3,A,B,2.0000,1,2018,DL-3,Kim
+      s4,B,C,0.5000,1,2021,NA-1,Lee
+      s5,C,BM,-3.5000,1,2021,,Lee
+      """,
+    condition: "epoch >= 2019\n  and instrument != 'DL-2'\n",
+  },
+  report: """
+    Condition: epoch >= 2019 and instrument != 'DL-2'
+    Sections: 3 used, 1 excluded, 1 undecided
+    Warning: no section has instrument = 'DL-2'
+
+    Adjusted heights
+      mark  height (m)
+      BM     100.00000  held
+      A      101.00100
+
+    Cut-off groups
+      group  mark
+          1  B
+          1  C
+          2  D
+
+    Residuals of the used sections
+      section  from  to  observed (m)  length (km)  residual (mm)
+      s1       BM    A         1.0000        1.000           1.00
+      s2       A     BM       -1.0030        2.000           2.00
+      s4       B     C         0.5000        1.000           0.00  cut off
+
+    Loop misclosures
+      loop  misclosure (0.1 mm)  length (km)  route
+         1                  -30        3.000  A [+s2] BM [+s1] A
+
+    Undecided sections
+      section  from  to  epoch  instrument  observer
+      s5       C     BM  2021   (blank)     Lee
+
+    """,
+}
+
+// Two crews level one section each.
+pub const two_crews = Case {
+  files: Files {
+    marks: "mark\nA\nB\nC\n",
+    benchmarks: "mark,height_m\nA,100.0000\n",
+    sections: sections_header + """
+      s1,A,B,1.2000,1,2020,DL-3,Kim
+      s2,B,C,-0.3500,2,2020,DL-2,Lee
+
+      """,
+  },
+  report: """
+    Condition: true
+    Sections: 2 used, 0 excluded, 0 undecided
+
+    Adjusted heights
+      mark  height (m)
+      A      100.00000  held
+      B      101.20000
+      C      100.85000
+
+    Cut-off groups: none
+
+    Residuals of the used sections
+      section  from  to  observed (m)  length (km)  residual (mm)
+      s1       A     B         1.2000        1.000           0.00
+      s2       B     C        -0.3500        2.000           0.00
+
+    Loop misclosures: none
+
+    Undecided sections: none
+
+    """,
+}
+
+test "prints the report" with scenarios { each(every_table, two_crews).expect_report() }
+
+test "a survey with no marks has an empty report" with scenarios {
+  outcome = Files {
+    ..every_table.files,
+    marks: "mark",
+    benchmarks: "mark,height_m",
+    sections: sections_header.trim(),
+  }.run()
+
+  expect outcome.exit_code == 0 and outcome.stdout.count(": none\n") == 5
+}
+
+// B is exactly halfway between two hundredths of a millimeter, and so is each mark beyond it.
+const halfway_spur = Files {
+  marks: "mark\nA\nB\nC\nD\nE\n",
+  benchmarks: "mark,height_m\nA,947.5958\n",
+  sections: sections_header + """
+    s1,A,B,1.8504,1,,,
+    s2,A,B,1.8505,3,,,
+    s3,B,C,5.9587,0.909,,,
+    s4,C,D,9.8171,1.642,,,
+    s5,D,E,-3.1035,1.816,,,
+    """,
+}
+
+test "a spur has no residuals, whichever way its first mark is rounded" with scenarios {
+  printed = halfway_spur.run(each("", "--tolerance 4")).stdout
+  expect printed_rows(printed, "Residuals")[2..].map(row => row[5]) == ["0.00", "0.00", "0.00"]
+
+  heights = printed_rows(printed, "Adjusted")[1..].map(row => row[1])
+  expect heights == ["949.44622", "955.40492", "965.22202", "962.11852"]
+    or heights == ["949.44623", "955.40493", "965.22203", "962.11853"]
+}
