@@ -85,7 +85,113 @@ pub const two_crews = Case {
     """,
 }
 
-test "prints the report" with scenarios { each(every_table, two_crews).expect_report() }
+// Two loops meet at the benchmark, and a third is at the end of a spur.
+const three_loops = Case {
+  files: Files {
+    marks: "mark\nBM\nP1\nP2\nQ1\nQ2\nS\nX\nY\n",
+    benchmarks: "mark,height_m\nBM,50\n",
+    sections: sections_header + """
+      p1,BM,P1,1.2000,1,2020,DL-3,Kim
+      p2,P1,P2,0.3000,1,2020,DL-3,Kim
+      p3,P2,BM,-1.5030,1,2020,DL-3,Kim
+      q1,BM,Q1,-0.4000,0.5,2021,DL-3,Lee
+      q2,Q2,Q1,-0.2500,1,2021,DL-3,Lee
+      q3,BM,Q2,-0.1520,0.5,2021,DL-3,Lee
+      t1,S,P2,-2.0001,0.7,2021,DL-3,Lee
+      x1,S,X,0.1000,1,2022,NA-2,Kim
+      x2,X,Y,0.2000,2,2022,NA-2,Kim
+      x3,Y,S,-0.2992,1,2022,NA-2,Kim
+
+      """,
+  },
+  report: """
+    Condition: true
+    Sections: 10 used, 0 excluded, 0 undecided
+
+    Adjusted heights
+      mark  height (m)
+      BM      50.00000  held
+      P1      51.20100
+      P2      51.50200
+      Q1      49.59950
+      Q2      49.84850
+      S       53.50210
+      X       53.60190
+      Y       53.80150
+
+    Cut-off groups: none
+
+    Residuals of the used sections
+      section  from  to  observed (m)  length (km)  residual (mm)
+      p1       BM    P1        1.2000        1.000           1.00
+      p2       P1    P2        0.3000        1.000           1.00
+      p3       P2    BM       -1.5030        1.000           1.00
+      q1       BM    Q1       -0.4000        0.500          -0.50
+      q2       Q2    Q1       -0.2500        1.000           1.00
+      q3       BM    Q2       -0.1520        0.500           0.50
+      t1       S     P2       -2.0001        0.700           0.00
+      x1       S     X         0.1000        1.000          -0.20
+      x2       X     Y         0.2000        2.000          -0.40
+      x3       Y     S        -0.2992        1.000          -0.20
+
+    Loop misclosures
+      loop  misclosure (0.1 mm)  length (km)  route
+         1                  -30        3.000  P2 [+p3] BM [+p1] P1 [+p2] P2
+         2                   20        2.000  Q2 [-q3] BM [+q1] Q1 [-q2] Q2
+         3                    8        4.000  Y [+x3] S [+x1] X [+x2] Y
+
+    Undecided sections: none
+
+    """,
+}
+
+// A blank tag leaves a section undecided only if the condition's other parts don't settle it.
+const blank_tags = Case {
+  files: Files {
+    marks: "mark\nA\nB\nC\n",
+    benchmarks: "mark,height_m\nA,100\n",
+    sections: sections_header + """
+      s1,A,B,1.5000,1,2019.5,,Kim
+      s2,A,B,1.5030,2,,DL-3,KIM
+      s3,B,C,0.2500,1,2019,DL-3,
+      s4,B,C,0.2510,1,2019,DL-2,Lee
+      s5,C,A,-1.7500,1,,,
+
+      """,
+    condition: "observer like 'k_m' or epoch > 2019 or epoch = null and instrument = null\n",
+  },
+  report: """
+    Condition: observer like 'k_m' or epoch > 2019 or epoch = null and instrument = null
+    Sections: 3 used, 1 excluded, 1 undecided
+
+    Adjusted heights
+      mark  height (m)
+      A      100.00000  held
+      B      101.50100
+      C      101.75000
+
+    Cut-off groups: none
+
+    Residuals of the used sections
+      section  from  to  observed (m)  length (km)  residual (mm)
+      s1       A     B         1.5000        1.000           1.00
+      s2       A     B         1.5030        2.000          -2.00
+      s5       C     A        -1.7500        1.000           0.00
+
+    Loop misclosures
+      loop  misclosure (0.1 mm)  length (km)  route
+         1                  -30        3.000  B [-s2] A [+s1] B
+
+    Undecided sections
+      section  from  to  epoch  instrument  observer
+      s3       B     C   2019   DL-3        (blank)
+
+    """,
+}
+
+test "prints the report" with scenarios {
+  each(every_table, two_crews, three_loops, blank_tags).expect_report()
+}
 
 test "a survey with no marks has an empty report" with scenarios {
   outcome = Files {

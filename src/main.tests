@@ -2,7 +2,7 @@
 // _cases.tests, and drawn ones are in drawn_reports.tests and rewritten_jobs.tests.
 import server/scenarios { CommandResult, run_command, write_file }
 import ./adjustment_cases { every_table }
-import ./runs { Files, file_options }
+import ./runs { Files, file_options, sections_header }
 
 const valid = every_table.files
 
@@ -16,9 +16,28 @@ test "a mistake in a file exits with 1, and names the file and the line" with sc
   files.expect_mistake("b.csv: there's no mark called Z, on line 3")
 }
 
+const one_section = Files {
+  marks: "mark\nA\nB\n",
+  benchmarks: "mark,height_m\nA,100\n",
+  sections: sections_header + "s1,A,B,1.5,1,2019,DL-3,Kim\n",
+}
+
+test "a misspelled tag is a mistake even where the answer is settled" with scenarios {
+  advice = "use epoch, instrument or observer, and put text in quotes"
+  files = Files { ..one_section, condition: "true or instrumnet != 'DL-2'\n" }
+  files.expect_mistake("c.txt: instrumnet isn't a tag: {advice}")
+}
+
+test "a bad row is a mistake even if the condition would exclude it" with scenarios {
+  sections = one_section.sections + "s2,A,B,1.5,0E+00,2016,DL-2,Kim\n"
+  files = Files { ..one_section, sections, condition: "epoch >= 2019\n" }
+  files.expect_mistake("s.csv: length_km: must be more than 0 and at most 100000, on line 3")
+}
+
 test "a missing file or option exits with 2" with scenarios {
+  path = each("m.csv", "b.csv", "s.csv", "c.txt")
   valid.with_tool(() => {
-    expect run_command(file_options.replace("m.csv", "x.csv"))
+    expect run_command(file_options.replace(path, "x.csv"))
       == CommandResult { exit_code: 2, stderr: "adjust: x.csv: no such file or folder\n" }
     expect run_command("--marks m.csv").exit_code == 2
   })

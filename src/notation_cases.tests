@@ -164,3 +164,46 @@ test "a tag is chosen by how it reads, and not by what can't be seen in it" with
 
   expect (tag, files.run().stdout.lines()[1]) == (tag, "Sections: {counts}")
 }
+
+// The files have byte-order marks, CR LF, odd spaces and accents that are typed both ways.
+const exported = Case {
+  files: Files {
+    marks: "\u{feff}note,mark\r\n\"bolt, north\", A\r\n\r\n,Mu\u{308}hle\r\n",
+    benchmarks: "height_m,mark\r\n-2.5,A",
+    sections: """
+      \u{feff}observer,instrument,epoch,length_km,difference_m,to,from,section\r
+      Mu\u{308}ller,DL-3,2019,1,+1.2,M\u{fc}hle,A,s1\r
+      M\u{fc}ller\u{a0},DL-3,2020,3,-1.202,A,M\u{fc}h\u{200b}le, "s2" \r
+      Muller,DL-3,2020,1,1.3,M\u{fc}hle,A,s3\r
+
+      """,
+    condition: "observer = 'Mu\u{308}ller'\r\n  and epoch >= 2019\r\n",
+  },
+  report: """
+    Condition: observer = 'M\u{fc}ller' and epoch >= 2019
+    Sections: 2 used, 1 excluded, 0 undecided
+
+    Adjusted heights
+      mark   height (m)
+      A        -2.50000  held
+      M\u{fc}hle    -1.29950
+
+    Cut-off groups: none
+
+    Residuals of the used sections
+      section  from   to     observed (m)  length (km)  residual (mm)
+      s1       A      M\u{fc}hle        1.2000        1.000           0.50
+      s2       M\u{fc}hle  A           -1.2020        3.000           1.50
+
+    Loop misclosures
+      loop  misclosure (0.1 mm)  length (km)  route
+         1                  -20        4.000  M\u{fc}hle [+s2] A [+s1] M\u{fc}hle
+
+    Undecided sections: none
+
+    """,
+}
+
+test "the worked case for files from other programs gives its report" with scenarios {
+  exported.expect_report()
+}

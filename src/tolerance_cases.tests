@@ -355,8 +355,113 @@ const limits = Case {
     """,
 }
 
+// With no benchmark, every mark is cut off, but the sections are still checked.
+const no_benchmarks = Case {
+  files: Files {
+    marks: "mark\nA\nB\nC\nD\n",
+    benchmarks: "mark,height_m\n",
+    sections: sections_header + """
+      s1,A,B,1.0000,1,2020,DL-3,Kim
+      s2,B,A,-1.0120,3,2020,DL-3,Lee
+      s3,C,B,0.5000,2,2020,DL-3,Lee
+
+      """,
+  },
+  options: "--tolerance 4",
+  report: """
+    Condition: true
+    Sections: 3 used, 0 excluded, 0 undecided
+    Tolerance: 4.00 mm per root km
+    Over tolerance: loops 1, sections 2
+    Unchecked: sections 1, heights 0
+    Error of 1 km: unknown (redundancy 0)
+
+    Sections over tolerance
+      section  from  to  misclosure (0.1 mm)  allowed (0.1 mm)  epoch  instrument  observer
+      s1       A     B                  -120                80  2020   DL-3        Kim
+      s2       B     A                  -120                80  2020   DL-3        Lee
+
+    Adjusted heights: none
+
+    Cut-off groups
+      group  mark
+          1  A
+          1  B
+          1  C
+          2  D
+
+    Residuals of the used sections
+      section  from  to  observed (m)  length (km)  residual (mm)  misclosure (0.1 mm)  allowed (0.1 mm)  check
+      s1       A     B         1.0000        1.000           3.00                 -120                80  over       cut off
+      s2       B     A        -1.0120        3.000           9.00                 -120                80  over       cut off
+      s3       C     B         0.5000        2.000           0.00                    -                 -  unchecked  cut off
+
+    Loop misclosures
+      loop  misclosure (0.1 mm)  allowed (0.1 mm)  check  length (km)  route
+         1                 -120                80  over         4.000  B [+s2] A [+s1] B
+
+    Undecided sections: none
+
+    """,
+}
+
+// A row that's entered twice checks itself, and N/A isn't a blank tag.
+const entered_twice = Case {
+  files: Files {
+    marks: "mark\nA\nB\nC\n",
+    benchmarks: "mark,height_m\nA,100\n",
+    sections: sections_header + """
+      s1,A,B,1.5000,1,2019,N/A,Kim
+      s2,A,B,1.5000,1,2019,N/A,Kim
+      s3,B,C,0.2500,1,2019,,Kim
+      s4,B,C,0.2500,1,2019,DL-2,Kim
+
+      """,
+    condition: "instrument != 'DL-2'\n",
+  },
+  options: "--tolerance 4",
+  report: """
+    Condition: instrument != 'DL-2'
+    Sections: 2 used, 1 excluded, 1 undecided
+    Tolerance: 4.00 mm per root km
+    Over tolerance: loops 0, sections 0
+    Unchecked: sections 0, heights 0
+    Error of 1 km: 0.00 mm (redundancy 1)
+
+    Sections over tolerance: none
+
+    Adjusted heights
+      mark  height (m)  error (mm)
+      A      100.00000        0.00  held
+      B      101.50000        0.00
+
+    Cut-off groups
+      group  mark
+          1  C
+
+    Residuals of the used sections
+      section  from  to  observed (m)  length (km)  residual (mm)  misclosure (0.1 mm)  allowed (0.1 mm)  check
+      s1       A     B         1.5000        1.000           0.00                    0                57  ok
+      s2       A     B         1.5000        1.000           0.00                    0                57  ok
+
+    Loop misclosures
+      loop  misclosure (0.1 mm)  allowed (0.1 mm)  check  length (km)  route
+         1                    0                57  ok           2.000  B [-s2] A [+s1] B
+
+    Undecided sections
+      section  from  to  epoch  instrument  observer
+      s3       B     C   2019   (blank)     Kim
+
+    """,
+}
+
 test "the worked cases for a tolerance give their reports" with scenarios {
-  each(two_benchmarks, missed_benchmark, blunder, spurs, no_redundancy, limits).expect_report()
+  worked = each(
+    two_benchmarks, missed_benchmark, blunder, spurs, no_redundancy, limits, no_benchmarks,
+    entered_twice,
+  )
+
+  worked.expect_report()
 }
 
 test "a loop is over once the allowance shown is less than its misclosure" with scenarios {
