@@ -1,29 +1,23 @@
 #!/usr/bin/env python3
 """Adjusts a network of 100,000 marks, and checks the printed report against the spec's rules."""
-import os
 import random
 import re
-import subprocess
 from collections import defaultdict, namedtuple
 from decimal import Decimal
 
-SIDE, MARKS_PER_LINE = 50, 20
-Section = namedtuple("Section", "start end difference length epoch")
+from harness import adjust, grid_lines, pairs_along
+
+SIDE, SECTIONS_PER_LINE = 50, 21
+CONDITION = "epoch >= 2019 and instrument != 'DL3' and observer starts_with 'k'"
+Section = namedtuple("Section", "start end difference length epoch instrument observer")
 
 
 def make_survey():
     """A grid of junctions that are joined by lines of marks, with a few old or undated sections."""
     rng = random.Random(1)
-    marks = [f"J{n}" for n in range(SIDE * SIDE)]
-    lines = [(n, n + 1) for n in range(SIDE * SIDE) if (n + 1) % SIDE]
-    lines += [(n, n + SIDE) for n in range(SIDE * (SIDE - 1))]
-    pairs = []
-    for first, last in lines:
-        between = [f"M{first}_{last}_{n}" for n in range(MARKS_PER_LINE)]
-        marks += between
-        path = [f"J{first}", *between, f"J{last}"]
-        pairs += [rng.sample(pair, 2) for pair in zip(path, path[1:])]
-
+    lines = grid_lines(SIDE, SECTIONS_PER_LINE)
+    marks = [f"J{n}" for n in range(SIDE * SIDE)] + [mark for line in lines for mark in line[1:-1]]
+    pairs = [rng.sample(pair, 2) for pair in pairs_along(lines)]
     rng.shuffle(pairs)
     truth = {mark: rng.randrange(9_000_000) for mark in marks}
     sections = {}
@@ -31,50 +25,36 @@ def make_survey():
         difference = Decimal(truth[end] - truth[start] + rng.randint(-20, 20)) / 10_000
         length = Decimal(rng.randint(200, 3000)) / 1000
         epoch = rng.choices(["2020", "2015", ""], [98, 1, 1])[0]
-        sections[f"s{n}"] = Section(start, end, difference, length, epoch)
+        sections[f"s{n}"] = Section(start, end, difference, length, epoch, "DL-3", "Kim")
 
     return marks, {mark: Decimal(truth[mark]) / 10_000 for mark in rng.sample(marks, 30)}, sections
 
 
-def with_former_names(marks, benchmarks, sections):
-    """The same survey, where each mark has two former names, and a row uses any of the three."""
+def adjust_with_former_names(marks, benchmarks, sections):
+    """Gives each mark two former names, and has each row use any of its three."""
     rng = random.Random(2)
-    names = {mark: [mark, f"K {n}", f"{n:06}"] for n, mark in enumerate(marks)}
-    return (
-        ["mark,former_names", *(f"{mark},{'; '.join(names[mark][1:])}" for mark in marks)],
-        {rng.choice(names[mark]): height for mark, height in benchmarks.items()},
-        {
-            name: s._replace(start=rng.choice(names[s.start]), end=rng.choice(names[s.end]))
-            for name, s in sections.items()
-        },
+    former_names = {mark: [f"K {n}", f"{n:06}"] for n, mark in enumerate(marks)}
+
+    def any_name(mark):
+        return rng.choice([mark, *former_names[mark]])
+
+    return adjust(
+        marks,
+        {any_name(mark): height for mark, height in benchmarks.items()},
+        [s._replace(start=any_name(s.start), end=any_name(s.end)) for s in sections],
+        CONDITION,
+        former_names=former_names,
     )
 
 
-def adjust(mark_lines, benchmarks, sections):
-    """Runs the program, and returns the rows of each table in its report, split into words."""
-    files = {
-        "marks": mark_lines,
-        "benchmarks": ["mark,height_m", *(f"{mark},{h}" for mark, h in benchmarks.items())],
-        "sections": ["section,from,to,difference_m,length_km,epoch,instrument,observer"]
-        + [f"{name},{','.join(map(str, s))},DL-3,Kim" for name, s in sections.items()],
-        "condition": ["epoch >= 2019 and instrument != 'DL3' and observer starts_with 'k'"],
-    }
-    command = [os.environ["PROGRAM"]]
-    for name, lines in files.items():
-        with open(name, "w") as file:
-            file.write("\n".join(lines) + "\n")
-        command += [f"--{name}", name]
-
-    report = subprocess.run(command, check=True, stdout=subprocess.PIPE, text=True).stdout
-    assert report.splitlines()[2:4] == ["Warning: no section has instrument = 'DL3'", ""]
-    return [[row.split() for row in table.splitlines()[2:]] for table in report.split("\n\n")[1:]]
-
-
 marks, benchmarks, sections = make_survey()
-tables = adjust(["mark", *marks], benchmarks, sections)
-assert adjust(*with_former_names(marks, benchmarks, sections)) == tables
+report = adjust(marks, benchmarks, sections.values(), CONDITION)
+assert report.summary()[2:] == ["Warning: no section has instrument = 'DL3'"]
+assert adjust_with_former_names(marks, benchmarks, sections.values()).text == report.text
 
-height_rows, group_rows, residual_rows, loop_rows, undecided = tables
+height_rows, group_rows, residual_rows, loop_rows, undecided = map(
+    report.rows, ["Adjusted", "Cut-off", "Residuals", "Loop", "Undecided"]
+)
 heights = {row[0]: Decimal(row[1]) for row in height_rows}
 groups = {mark: group for group, mark in group_rows}
 used = {name: s for name, s in sections.items() if s.epoch == "2020"}

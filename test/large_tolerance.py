@@ -4,52 +4,36 @@
 This takes 5 seconds with --thorough. Without it, the program is a development build, which takes
 nearly a minute on each survey even with no tolerance."""
 import math
-import os
 import random
-import subprocess
+
+from harness import adjust, grid_lines, marks_of, pairs_along
 
 SIDE, SECTIONS_PER_LINE, SPUR = 71, 20, 1_200
 
 
-def adjust(sections, benchmarks, tolerance):
-    """Takes (from, to, tenths, meters) for each section. Returns the summary and the tables."""
-    files = {
-        "marks": ["mark", *dict.fromkeys(mark for s in sections for mark in s[:2])],
-        "benchmarks": ["mark,height_m", *(f"{mark},0" for mark in benchmarks)],
-        "sections": ["section,from,to,difference_m,length_km,epoch,instrument,observer"]
-        + [f"s{n},{a},{b},{d / 1e4:.4f},{m / 1e3:.3f},,," for n, (a, b, d, m) in enumerate(sections)],
-        "condition": ["true"],
-    }
-    command = [os.environ["PROGRAM"], "--tolerance", str(tolerance)]
-    for name, lines in files.items():
-        with open(name, "w") as file:
-            file.write("\n".join(lines) + "\n")
-        command += [f"--{name}", name]
-
-    run = subprocess.run(command, check=True, stdout=subprocess.PIPE, text=True)
-    summary, *tables = run.stdout.split("\n\n")
-    return summary.splitlines(), [[row.split() for row in t.splitlines()[2:]] for t in tables]
+def assess(sections, benchmarks, tolerance):
+    """Takes (from, to, tenths, meters) for each section, and holds each benchmark at 0."""
+    rows = [(a, b, f"{d / 1e4:.4f}", f"{m / 1e3:.3f}", "", "", "") for a, b, d, m in sections]
+    options = ["--tolerance", str(tolerance)]
+    return adjust(marks_of(sections), dict.fromkeys(benchmarks, 0), rows, options=options)
 
 
 def check_grid():
     """Lines between junctions, with a spur, and a blunder of a meter in one line."""
     rng = random.Random(1)
-    lines = [(n, n + 1) for n in range(SIDE * SIDE) if (n + 1) % SIDE]
-    lines += [(n, n + SIDE) for n in range(SIDE * (SIDE - 1))]
-    paths = [
-        [f"J{a}", *(f"M{a}_{b}_{n}" for n in range(1, SECTIONS_PER_LINE)), f"J{b}"] for a, b in lines
-    ]
-    paths.append(["J99", *(f"S{n}" for n in range(SPUR))])
+    lines = grid_lines(SIDE, SECTIONS_PER_LINE)
+    spur = ["J99", *(f"S{n}" for n in range(SPUR))]
     sections = [
         [a, b, rng.randint(-20, 20), round(10 ** rng.uniform(0, 5))]
-        for path in paths
-        for a, b in zip(path, path[1:])
+        for a, b in pairs_along([*lines, spur])
     ]
     assert len(sections) == 200_000
     blunder = 2_500 * SECTIONS_PER_LINE
     sections[blunder + 7][2] += 10_000
     benchmarks = ["J0", "J3000", "J5040"]
-    summary, (over, heights, _, used, _, _) = adjust(sections, benchmarks, 4)
+    report = assess(sections, benchmarks, 4)
+    summary = report.summary()
+    over, heights, used = map(report.rows, ["Sections over", "Adjusted", "Residuals"])
 
     redundancy = len(lines) - (SIDE * SIDE - len(benchmarks))
     assert summary[4] == f"Unchecked: sections {SPUR}, heights {SPUR}"
@@ -78,7 +62,8 @@ def check_line():
         (f"M{n}", f"M{n + 1}", rng.randint(-9_999, 9_999), 1 if n % 50_000 == 7 else 100_000)
         for n in range(200_000)
     ]
-    _, (_, heights, _, used, _, _) = adjust(sections, ["M0", "M200000"], 1000)
+    report = assess(sections, ["M0", "M200000"], 1000)
+    heights, used = map(report.rows, ["Adjusted", "Residuals"])
 
     misclosure, total = sum(s[2] for s in sections), sum(s[3] for s in sections) / 1000
     figures = [str(misclosure), str(round(10_000 * math.sqrt(total)))]

@@ -1,9 +1,9 @@
 #!/usr/bin/env python3
 """Checks the heights of small loops that hang from the far end of a very long, very high spur."""
-import os
 import random
-import subprocess
 from fractions import Fraction
+
+from harness import adjust
 
 SPUR, LOOPS = 170_000, 10_000
 
@@ -23,22 +23,9 @@ for n in range(LOOPS):
     exact[near] = exact[start] + rise
     exact[far] = exact[near] + Fraction(1000 * tenths, 1000 + meters)
 
-files = {
-    "marks": ["mark", *exact],
-    "benchmarks": ["mark,height_m", "A,90000"],
-    "sections": ["section,from,to,difference_m,length_km,epoch,instrument,observer"]
-    + [f"s{n},{a},{b},{d}e-4,{m}e-3,,," for n, (a, b, d, m) in enumerate(sections)],
-    "condition": ["true"],
-}
-command = [os.environ["PROGRAM"]]
-for name, lines in files.items():
-    with open(name, "w") as file:
-        file.write("\n".join(lines) + "\n")
-    command += [f"--{name}", name]
-
-report = subprocess.run(command, check=True, stdout=subprocess.PIPE, text=True).stdout
-tables = [[row.split() for row in table.splitlines()[2:]] for table in report.split("\n\n")]
-_, heights, _, used, _, _ = tables
+rows = [(a, b, f"{d}e-4", f"{m}e-3", "", "", "") for a, b, d, m in sections]
+report = adjust(exact, {"A": 90_000}, rows)
+heights, used = map(report.rows, ["Adjusted", "Residuals"])
 assert [row[0] for row in heights] == list(exact)
 assert all(abs(Fraction(row[1]) * 10_000 - exact[row[0]]) <= Fraction(1, 20) for row in heights)
 assert [row[5] for row in used if row[1][0] == "M"] == ["0.00"] * (SPUR + LOOPS)

@@ -3,52 +3,35 @@
 
 This takes 25 seconds with --thorough. A development build takes far longer on each survey."""
 import math
-import os
 import random
-import resource
-import subprocess
+
+from harness import adjust, marks_of, pairs_along
 
 
 def sections_of(lines):
     """Takes (from, to, count of sections) for each line, and returns each section's two marks."""
-    sections = []
-    for n, (start, end, count) in enumerate(lines):
-        path = [start, *(f"P{n}_{step}" for step in range(1, count)), end]
-        sections += zip(path, path[1:])
-    return sections
+    return pairs_along(
+        [start, *(f"P{n}_{step}" for step in range(1, count)), end]
+        for n, (start, end, count) in enumerate(lines)
+    )
 
 
-def adjust(sections, benchmarks, options, limit):
-    """Returns the seconds of CPU time that the program took, and the sizes of its loops."""
-    files = {
-        "marks": ["mark", *dict.fromkeys(mark for pair in sections for mark in pair)],
-        "benchmarks": ["mark,height_m", *(f"{mark},100" for mark in benchmarks)],
-        "sections": ["section,from,to,difference_m,length_km,epoch,instrument,observer"]
-        + [f"s{n},{a},{b},0.0001,0.1,2020,DL-3,Kim" for n, (a, b) in enumerate(sections)],
-        "condition": ["true"],
-    }
-    command = [os.environ["PROGRAM"], *options]
-    for name, lines in files.items():
-        with open(name, "w") as file:
-            file.write("\n".join(lines) + "\n")
-        command += [f"--{name}", name]
+def run(sections, benchmarks, options, limit):
+    rows = [(a, b, "0.0001", "0.1", "2020", "DL-3", "Kim") for a, b in sections]
+    held = dict.fromkeys(benchmarks, 100)
+    return adjust(marks_of(sections), held, rows, options=options, limit=limit)
 
-    def set_limit():
-        resource.setrlimit(resource.RLIMIT_CPU, (limit, limit))
 
-    before = os.times().children_user
-    run = subprocess.run(command, stdout=subprocess.PIPE, text=True, preexec_fn=set_limit)
-    seconds = os.times().children_user - before
-    assert run.returncode == 0, f"it stopped after {seconds:.0f} of the {limit} seconds allowed"
-    loops = run.stdout.split("\n\n")[-2].splitlines()[2:]
-    return seconds, [row.count("[") for row in loops]
+def loop_sizes(sections, benchmark, limit, options=()):
+    loops = run(sections, [benchmark], options, limit).rows("Loop")
+    return [sum(word.startswith("[") for word in row) for row in loops]
 
 
 def time_limit():
     """Ten seconds, unless this machine or build is slow even where no lines meet."""
     runs = [(f"B{n}", f"B{n}", 100) for n in range(2000)]
-    seconds, _ = adjust(sections_of(runs), [run[0] for run in runs], ["--tolerance", "4"], 600)
-    return max(10, math.ceil(5 * seconds))
+    report = run(sections_of(runs), [start for start, _, _ in runs], ["--tolerance", "4"], 600)
+    return max(10, math.ceil(5 * report.seconds))
 
 
 def check_even_lines(limit):
@@ -60,15 +43,15 @@ def check_even_lines(limit):
         (spokes + ring, [600] * 500),
     ]:
         for options in [[], ["--tolerance", "4"]]:
-            assert adjust(sections_of(lines), ["A"], options, limit)[1] == sizes
+            assert loop_sizes(sections_of(lines), "A", limit, options) == sizes
 
 
 def check_busy_lines(limit):
     """Lines that are run twice, or have a spur at each mark, are lines too."""
     lines = sections_of([("A", "B", 100)] * 1000)
-    assert sorted(adjust(lines * 2, ["A"], [], limit)[1]) == [2] * 100_000 + [200] * 999
+    assert sorted(loop_sizes(lines * 2, "A", limit)) == [2] * 100_000 + [200] * 999
     spurs = [(start, f"S{n}") for n, (start, _) in enumerate(lines)]
-    assert adjust(lines + spurs, ["A"], [], limit)[1] == [200] * 999
+    assert loop_sizes(lines + spurs, "A", limit) == [200] * 999
 
 
 def draw_lines(rng, hub_count):
@@ -87,8 +70,8 @@ def check_drawn_lines(limit):
         rng = random.Random(seed)
         sections = sections_of(draw_lines(rng, hub_count))
         rng.shuffle(sections)
-        _, sizes = adjust(sections, [rng.choice(sections)[0]], [], limit)
-        assert len(sizes) == len(sections) - len({mark for pair in sections for mark in pair}) + 1
+        sizes = loop_sizes(sections, rng.choice(sections)[0], limit)
+        assert len(sizes) == len(sections) - len(marks_of(sections)) + 1
         assert sum(sizes) <= 3 * len(sections)
 
 
