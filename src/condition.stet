@@ -2,8 +2,8 @@
 part proofs/condition
 
 import filters { Comparison, Filter, Name, Operand, Value }
-import ./input { BadInput }
-import ./spelling
+import ./mistakes { BadInput }
+import ./spelling { is_printable }
 import ./survey { Section, Tags }
 
 pub type Verdict = used | excluded | undecided
@@ -179,7 +179,7 @@ fn check_comparable(left: Operand, comparison: Comparison, right: Operand) {
 
 // Refuses text such as 'DL-2 ', which looks like a tag but differs from every one.
 fn check_quoted(text: Str, comparison: Comparison) {
-  if text.char_list().any(c => c.is_unsafe_to_print()) {
+  if not is_printable(text) {
     fail BadInput { message: "quoted text has a control character, which no tag can have" }
   }
 

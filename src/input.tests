@@ -1,5 +1,6 @@
 import random { Rng }
 import ./draws { pick }
+import ./mistakes { BadInput }
 
 const header = "section,from,to,difference_m,length_km,epoch,instrument,observer\n"
 

@@ -5,6 +5,7 @@ import system
 import ./adjustment { adjust }
 import ./condition { Condition }
 import ./input
+import ./mistakes { BadInput }
 import ./quality { Tolerance, assess }
 import ./report
 import ./survey { Survey }
@@ -27,7 +28,7 @@ const unreadable_file: u8 = 2
 const lost_output: u8 = 3
 
 // Passes a file's text to `parse`, and names the file in any failure.
-fn parse_file<T: Owned>(file: cli.File, parse: fn(Str) -> T fails input.BadInput) -> T {
+fn parse_file<T: Owned>(file: cli.File, parse: fn(Str) -> T fails BadInput) -> T {
   text = io.read_text(file.path()) catch e {
     fail Failure { exit_code: unreadable_file, message: e.unquoted() }
   }

@@ -32,3 +32,6 @@ fn is_invisible(c: Char) -> Bool {
 fn shapes_letters(c: Char) -> Bool {
   Int(c) is 0x200c | 0x200d | 0x180b..=0x180f | 0xfe00..=0xfe0f | 0xe0100..=0xe01ef
 }
+
+// A control character can't be shown, so two texts that had one could look alike in the report.
+pub fn is_printable(text: Str) -> Bool { not text.chars.any(c => c.is_unsafe_to_print()) }
