@@ -1,3 +1,4 @@
+import decimal
 import random { Rng }
 import ./draws { pick }
 import ./mistakes { BadInput }
