@@ -5,10 +5,13 @@ import ./network { Hops, Link, Network }
 import ./survey { Height }
 
 pub data Bridges {
-  is_bridge: List<Bool>,  // one for each link
-  is_beyond: List<Bool>,  // for each mark, whether a bridge lies between it and the held marks
-  crossings: List<Lead>,  // each bridge and its far mark, outward from the held marks
+  is_bridge: List<Bool>,      // one for each link
+  is_beyond: List<Bool>,      // for each mark, whether a bridge lies between it and the held marks
+  crossings: List<Crossing>,  // one for each bridge, outward from the held marks
 }
+
+// A bridge, and the one of its marks that's beyond it.
+pub data Crossing { link: Size, far_mark: Size }
 
 // A depth-first search from all the held marks, as if they were one. A mark's branch is the mark
 // and all that were found through it. Any link that leaves a branch leads back toward the start.
@@ -19,7 +22,7 @@ type Tree {
 }
 
 // A mark that the search could go to next, and the link that leads there.
-pub data Lead { link: Size, mark: Size }
+data Lead { link: Size, mark: Size }
 
 // Every connected part needs at least one held mark.
 pub fn Bridges.of(network: Network, held: [Height?]) -> Bridges {
@@ -41,18 +44,19 @@ pub fn Bridges.of(network: Network, held: [Height?]) -> Bridges {
   lowest = tree.lowest_ranks(network)
   var is_bridge = List.filled(network.links.size, false)
   var is_beyond = List.filled(network.mark_count(), false)
-  var crossings = List<Lead>()
+  var crossings = List<Crossing>()
   for at, mark in tree.order {
     // The marks are judged in the order that they were found, so each crossing leads outward.
     invariant tree.has_marked(network, lowest, is_bridge, is_beyond, at)
     invariant every crossing in crossings {
-      tree.ranks[crossing.start(network)] < tree.ranks[crossing.mark] <= at
+      near_mark = network.links[crossing.link].other_end(crossing.far_mark)
+      tree.ranks[near_mark] < tree.ranks[crossing.far_mark] <= at
     }
 
     link = tree.ways_in[mark] else panic("the mark was found by a link")
     is_bridge[link] = lowest[mark] >= tree.ranks[mark]
     is_beyond[mark] = is_bridge[link] or is_beyond[network.links[link].other_end(mark)]
-    if is_bridge[link] { crossings.push(Lead { link, mark }) }
+    if is_bridge[link] { crossings.push(Crossing { link, far_mark: mark }) }
   }
 
   proof marks_are_right(tree, network, held, lowest, is_bridge, is_beyond)

@@ -7,7 +7,7 @@
 // accurate when a very short section meets a very long one.
 //
 // The same removals give the equivalent lengths, which say how well a result is checked.
-import ./bridges { Lead, cross_outward }
+import ./bridges { Crossing, cross_outward }
 import ./network { Link }
 import ./real { Real, Wide, from_decimal, whole }
 import ./survey { FineMeters, Height, Meters, fine }
@@ -30,7 +30,7 @@ const largest_accurate_offset = 100_000.0
 //
 // Nothing pulls on a bridge, so its two marks share a node, and their guesses differ by just what
 // was observed. They're then rounded the same way even at an exact half, and a spur can't drift.
-pub fn solve(held: [Height?], links: [Link], crossings: [Lead]) -> List<FineMeters> {
+pub fn solve(held: [Height?], links: [Link], crossings: [Crossing]) -> List<FineMeters> {
   proved require cross_outward(crossings, links, held)
   claim result.size == held.size
   claim every mark, fixed in held {
@@ -48,9 +48,9 @@ pub fn solve(held: [Height?], links: [Link], crossings: [Lead]) -> List<FineMete
     invariant every done in crossings[..at] { shares_node(links[done.link], guesses, nodes) }
 
     link = links[crossing.link]
-    near = link.other_end(crossing.mark)
-    nodes[crossing.mark] = nodes[near]
-    guesses[crossing.mark] = guesses[near]
+    near = link.other_end(crossing.far_mark)
+    nodes[crossing.far_mark] = nodes[near]
+    guesses[crossing.far_mark] = guesses[near]
       + if near == link.from { link.difference } else { -link.difference }
   }
 

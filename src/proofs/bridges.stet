@@ -8,16 +8,18 @@ spec fn Lead.is_on(self, network: Network) -> Bool {
 spec fn Lead.start(self, network: Network) -> Size { network.links[@link].other_end(@mark) }
 
 // Whether each crossing comes to a mark that isn't held, and that no earlier one touches.
-pub spec fn cross_outward(crossings: [Lead], links: [Link], held: [Height?]) -> Bool {
+pub spec fn cross_outward(crossings: [Crossing], links: [Link], held: [Height?]) -> Bool {
   (every crossing in crossings {
     crossing.link < links.size
-      and links[crossing.link].touches(crossing.mark)
+      and links[crossing.link].touches(crossing.far_mark)
       and links[crossing.link].from != links[crossing.link].to
-      and crossing.mark < held.size
-      and held[crossing.mark] is none
+      and crossing.far_mark < held.size
+      and held[crossing.far_mark] is none
   })
     and every later, crossing in crossings {
-      every earlier in 0..later { not links[crossings[earlier].link].touches(crossing.mark) }
+      every earlier in 0..later {
+        not links[crossings[earlier].link].touches(crossing.far_mark)
+      }
     }
 }
 
