@@ -6,9 +6,12 @@ fn link(from: Size, to: Size, difference: Height, length: Length) -> Link {
 
 // Returns the heights before they're rounded, with two more places than `solve` gives.
 fn solved(held: [Height?], links: [Link]) -> List<Text> {
-  guesses: List<Meters> = held.map(height => height else 0)
-  offsets = offsets_from(guesses, nodes_of(held), links)
-  heights = List.filled_by(held.size, mark => (F64(guesses[mark]) + offsets[mark]).to_fixed(7))
+  placement = Placement.of(held)
+  offsets = placement.mesh<F64>(links).offsets()
+  heights = List.filled_by(held.size, mark => {
+    (F64(placement.guesses[mark]) + offsets[placement.nodes[mark]]).to_fixed(7)
+  })
+
   expect solve(held, links, []).map(height => "{height}00") == heights
   heights
 }
