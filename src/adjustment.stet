@@ -6,16 +6,25 @@ import ./least_squares
 import ./loops { Loop, are_independent, find_loops, levels_close_loops }
 import ./network { Link, Network }
 import ./parts { Parts, roots_tell_paths }
-import ./survey { FineMeters, Survey, fine }
+import ./survey { FineMeters, Height, Survey, fine }
 
-pub data Adjustment {
-  verdicts: List<Verdict>,  // one for each section
-  network: Network,
-  heights: List<FineMeters?>,  // one for each mark, which is none if it's cut off
-  cut_off_groups: Map<Size, List<Size>>,  // each group's marks, by the first of them
-  residuals: List<FineMeters>,  // one for each link: its adjusted difference minus the observed one
-  loops: List<Loop>,
+pub type Adjustment {
+  pub readonly verdicts: List<Verdict>,  // one for each section
+  pub readonly network: Network,
+  pub readonly parts: Parts,
+  // For each mark, the height that it was held at, if it's a benchmark or a cut-off group's root.
+  pub readonly held: List<Height?>,
+  pub readonly bridges: Bridges,
+  pub readonly heights: List<FineMeters?>,  // one for each mark, which is none if it's cut off
+  pub readonly cut_off_groups: Map<Size, List<Size>>,  // each group's marks, by the first of them
+  // For each link, its adjusted difference minus the observed one.
+  pub readonly residuals: List<FineMeters>,
+  pub readonly loops: List<Loop>,
 }
+  // The parts are the network's connected parts. The held marks are the benchmarks, and one mark of
+  // each part that has none.
+  claim @parts.divides(@network) and @parts.holds_roots(@network, @held)
+  claim @bridges.are_those_of(@network, @held)
 
 pub fn adjust(survey: Survey, condition: Condition) -> Adjustment {
   // A section is used exactly when the condition is true for it, and undecided when it can't tell.
@@ -74,9 +83,7 @@ pub fn adjust(survey: Survey, condition: Condition) -> Adjustment {
 
   // A section that nothing checks is never corrected, in a cut-off group too.
   claim every index, residual in result.residuals {
-    if result.network.needs_link(Parts.of(result.network).held_heights(result.network), index) {
-      residual == 0
-    }
+    if result.network.needs_link(result.held, index) { residual == 0 }
   }
 
   // The residuals meet the conditions for least squares. This is checked on every call.
@@ -90,12 +97,10 @@ pub fn adjust(survey: Survey, condition: Condition) -> Adjustment {
   claim are_independent(result.loops)
 
   // No loop is missing: a network has this many independent loops, and can't have more.
-  claim result.loops.size
-    == result.network.links.size - result.heights.size + Parts.of(result.network).count()
+  claim result.loops.size == result.network.links.size - result.heights.size + result.parts.count()
 
   // The residuals close each loop exactly, in a cut-off group too, and even one that isn't
   // reported.
-  claim every circuit in result.loops { circuit.is_closed_by(result.residuals) }
   claim every circuit: Loop {
     if circuit.is_loop_of(result.network) { circuit.is_closed_by(result.residuals) }
   }
@@ -119,5 +124,5 @@ pub fn adjust(survey: Survey, condition: Condition) -> Adjustment {
   if not is_balanced(network, residuals) { panic("the solver's answer isn't least squares") }
   proof levels_close_loops(network, levels, residuals)
   loops = find_loops(network, parts, bridges)
-  Adjustment { verdicts, network, heights, cut_off_groups, residuals, loops }
+  Adjustment { verdicts, network, parts, held, bridges, heights, cut_off_groups, residuals, loops }
 }

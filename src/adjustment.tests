@@ -151,7 +151,7 @@ test "each loop goes back by the fewest sections among those that came before it
   adjustment = (if seed % 3 == 0 { sample_from(seed) } else { lines_from(seed) }).adjusted()
   network = adjustment.network
   var marks = List<Size>(), links = List<Size>(), expected = List<List<Size>>()
-  for mark in Parts.of(network).order {
+  for mark in adjustment.parts.order {
     joining = network.links_at[mark].filter(link => marks.has(network.links[link].other_end(mark)))
     for index, link in joining {
       if index > 0 {

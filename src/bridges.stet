@@ -27,12 +27,7 @@ data Lead { link: Size, mark: Size }
 // Every connected part needs at least one held mark.
 pub fn Bridges.of(network: Network, held: [Height?]) -> Bridges {
   proved require held.size == network.mark_count()
-  claim result.is_bridge.size == network.links.size and result.is_beyond.size == held.size
-  claim every link, is_bridge in result.is_bridge { is_bridge == network.needs_link(held, link) }
-  claim every mark, is_beyond in result.is_beyond {
-    is_beyond == network.rests_on_one_link(held, mark)
-  }
-
+  claim result.are_those_of(network, held)
   claim cross_outward(result.crossings, network.links, held)
   claim every link, is_bridge in result.is_bridge {
     if is_bridge {
@@ -61,6 +56,14 @@ pub fn Bridges.of(network: Network, held: [Height?]) -> Bridges {
 
   proof marks_are_right(tree, network, held, lowest, is_bridge, is_beyond)
   Bridges { is_bridge, is_beyond, crossings }
+}
+
+// Whether just the bridges are marked, and just the marks that are beyond one.
+pub spec fn Bridges.are_those_of(self, network: Network, held: [Height?]) -> Bool {
+  @is_bridge.size == network.links.size
+    and @is_beyond.size == held.size
+    and (every link, is_bridge in @is_bridge { is_bridge == network.needs_link(held, link) })
+    and every mark, is_beyond in @is_beyond { is_beyond == network.rests_on_one_link(held, mark) }
 }
 
 fn Tree.of(network: Network, held: [Height?]) -> Tree {

@@ -2,7 +2,6 @@
 part proofs/quality
 
 import ./adjustment { Adjustment }
-import ./bridges { Bridges }
 import ./least_squares { Fit, analyze }
 import ./network { Hops, Link, Network }
 import ./parts { Parts, roots_tell_paths }
@@ -52,7 +51,7 @@ pub fn assess(adjustment: Adjustment, tolerance: Tolerance) -> Quality {
   // from the mark that's held in its cut-off group.
   claim result.sections.size == used.links.size
   claim every link, section in result.sections {
-    (section is none) == used.needs_link(Parts.of(used).held_heights(used), link)
+    (section is none) == used.needs_link(adjustment.held, link)
   }
 
   // A loop is judged by the misclosure that the adjustment gave it.
@@ -66,16 +65,15 @@ pub fn assess(adjustment: Adjustment, tolerance: Tolerance) -> Quality {
   claim is_worst_first(result.worst_first)
 
   network = adjustment.network
-  parts = Parts.of(network)
-  held = parts.held_heights(network)
-  bridges = Bridges.of(network, held)
+  parts = adjustment.parts
+  bridges = adjustment.bridges
   proof roots_tell_paths(parts, network)
-  proof heights_rest_on_benchmarks(network, parts, held)
+  proof heights_rest_on_benchmarks(network, parts, adjustment.held)
   is_unchecked = List.filled_by(network.mark_count(), mark => {
     network.is_benchmark(parts.roots[mark]) and bridges.is_beyond[mark]
   })
 
-  analysis = analyze(held, network.links)
+  analysis = analyze(adjustment.held, network.links)
   sections = List<Check?>.filled_by(network.links.size, index => {
     if bridges.is_bridge[index] { return none }
     section_check(network.links[index], analysis.fits[index], tolerance)
