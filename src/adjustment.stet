@@ -81,9 +81,9 @@ pub fn adjust(survey: Survey, condition: Condition) -> Adjustment {
     }
   }
 
-  // A section that nothing checks is never corrected, in a cut-off group too.
+  // A bridge is never corrected, in a cut-off group too.
   claim every index, residual in result.residuals {
-    if result.network.needs_link(result.held, index) { residual == 0 }
+    if result.network.is_bridge(result.held, index) { residual == 0 }
   }
 
   // The residuals meet the conditions for least squares. This is checked on every call.

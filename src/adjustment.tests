@@ -44,7 +44,7 @@ test "the heights and residuals are the exact solution's, at any length or heigh
 test "a section that nothing checks isn't corrected, and each height is still the nearest" {
   sample = halfway_sample_from(u64(each(0..200)))
   for index, residual in sample.adjusted().residuals {
-    if sample.is_unchecked_row(index) { expect residual == 0 }
+    if sample.is_bridge(index) { expect residual == 0 }
   }
 
   sample.expect_solution(sample.exact_heights())

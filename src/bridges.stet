@@ -1,4 +1,4 @@
-// Finds what nothing checks. A bridge is a link that's the only way from some mark to any held one.
+// Finds the bridges. A bridge is a link that's the only way from some mark to any held one.
 part proofs/bridges
 
 import ./network { Hops, Link, Network }
@@ -62,7 +62,7 @@ pub fn Bridges.of(network: Network, held: [Height?]) -> Bridges {
 pub spec fn Bridges.are_those_of(self, network: Network, held: [Height?]) -> Bool {
   @is_bridge.size == network.links.size
     and @is_beyond.size == held.size
-    and (every link, is_bridge in @is_bridge { is_bridge == network.needs_link(held, link) })
+    and (every link, is_bridge in @is_bridge { is_bridge == network.is_bridge(held, link) })
     and every mark, is_beyond in @is_beyond { is_beyond == network.rests_on_one_link(held, mark) }
 }
 

@@ -3,7 +3,7 @@ import ./samples { Row, Sample, sample_from }
 test "a bridge is a section whose loss would make one more cut-off group" {
   sample = sample_from(u64(each(0..300)))
   expect sample.adjusted().bridges.is_bridge
-    == List.filled_by(sample.chosen_rows().size, index => sample.is_unchecked_row(index))
+    == List.filled_by(sample.chosen_rows().size, index => sample.is_bridge(index))
 }
 
 test "a long line is all bridges, unless it ends at a second benchmark" {

@@ -183,8 +183,9 @@ pub spec fn Network.rests_on_one_link(self, held: [Height?], mark: Int) -> Bool 
   any left_out in 0..@links.size { not @reaches_without(held, mark, left_out) }
 }
 
-// Whether leaving out this link would leave some mark with no path to a held one.
-pub spec fn Network.needs_link(self, held: [Height?], left_out: Int) -> Bool {
+// Whether leaving out this link would leave some mark with no path to a held one. Nothing checks
+// such a link. The code always calls it a bridge, and the report shows it as `unchecked`.
+pub spec fn Network.is_bridge(self, held: [Height?], left_out: Int) -> Bool {
   any mark in 0..held.size { not @reaches_without(held, mark, left_out) }
 }
 

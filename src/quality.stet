@@ -28,7 +28,7 @@ pub data Excess { link: Size, check: Check }
 pub data Quality {
   tolerance: Tolerance,
   loops: List<Check>,      // one for each loop
-  sections: List<Check?>,  // one for each link, which is none if it's unchecked
+  sections: List<Check?>,  // one for each link, which is none if it's a bridge
   worst_first: List<Excess>,
   // For each mark, whether it has a height that rests on some one section.
   is_unchecked: List<Bool>,
@@ -47,11 +47,11 @@ pub fn assess(adjustment: Adjustment, tolerance: Tolerance) -> Quality {
       == (used.reaches_benchmark(mark) and used.rests_on_one_link(used.fixed_heights, mark))
   }
 
-  // A section is unchecked exactly when leaving it out would cut a mark off from the benchmarks, or
-  // from the mark that's held in its cut-off group.
+  // A section has no check exactly when it's a bridge, so that leaving it out would cut a mark off
+  // from the benchmarks, or from the mark that's held in its cut-off group.
   claim result.sections.size == used.links.size
   claim every link, section in result.sections {
-    (section is none) == used.needs_link(adjustment.held, link)
+    (section is none) == used.is_bridge(adjustment.held, link)
   }
 
   // A loop is judged by the misclosure that the adjustment gave it.

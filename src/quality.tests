@@ -32,7 +32,7 @@ test "a section's figures are those of an exact adjustment without it" (
   sample = if is_extreme { extreme_sample_from(seed) } else { sample_from(seed) }
   checks = assess(sample.adjusted(), tolerance).sections
   for index, row in sample.chosen_rows() {
-    expect (checks[index] is none) == sample.is_unchecked_row(index)
+    expect (checks[index] is none) == sample.is_bridge(index)
     check = checks[index] else continue
     others = sample.without(index)
     expect is_nearest(F64(check.misclosure), others.exact_solution().misclosure(row))

@@ -152,7 +152,7 @@ pub fn Sample.is_cut_off(self, mark: Size) -> Bool {
 }
 
 // Whether leaving out this chosen row would make one more cut-off group.
-pub fn Sample.is_unchecked_row(self, index: Size) -> Bool {
+pub fn Sample.is_bridge(self, index: Size) -> Bool {
   @without(index).parts_without_benchmark().size == @parts_without_benchmark().size + 1
 }
 

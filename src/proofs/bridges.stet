@@ -275,12 +275,18 @@ proof fn branch_needs_bridge(
   }
 }
 
-proof fn path_is_found(network: Network, held: [Height?], mark: Int, left_out: Int, hops: Hops) {
+proof fn way_to_held_is_found(
+  network: Network,
+  held: [Height?],
+  mark: Int,
+  left_out: Int,
+  hops: Hops,
+) {
   require network.reaches_within(held, mark, left_out, hops.count)
   claim network.reaches_without(held, mark, left_out)
 }
 
-proof fn link_extends_path(
+proof fn link_extends_way_to_held(
   network: Network,
   held: [Height?],
   mark: Size,
@@ -296,7 +302,7 @@ proof fn link_extends_path(
       network.reaches_without(held, mark, left_out)
     }
   } by {
-    path_is_found(network, held, mark, left_out, Hops { count: max(hops.count, 0) + 1 })
+    way_to_held_is_found(network, held, mark, left_out, Hops { count: max(hops.count, 0) + 1 })
   }
 }
 
@@ -321,7 +327,7 @@ proof fn way_in_leads_back(
   if tree.ways_in[mark] is some(link) {
     if link == left_out { return }
     way_in_leads_back(tree, network, held, tree.parent(network, mark), left_out)
-    link_extends_path(network, held, mark, left_out, link)
+    link_extends_way_to_held(network, held, mark, left_out, link)
   }
 }
 
@@ -353,7 +359,7 @@ proof fn branch_has_way_out(
       way_in_leads_back(tree, network, held, neighbor, left_out)
     }
 
-    link_extends_path(network, held, mark, left_out, link)
+    link_extends_way_to_held(network, held, mark, left_out, link)
   }
 }
 
@@ -401,7 +407,7 @@ proof fn other_links_can_go(
         tree.parent(network, mark),
         left_out,
       )
-      link_extends_path(network, held, mark, left_out, link)
+      link_extends_way_to_held(network, held, mark, left_out, link)
     }
   }
 }
@@ -470,7 +476,7 @@ proof fn marks_are_right(
   is_beyond: [Bool],
 ) {
   require tree.is_marked(network, held, lowest, is_bridge, is_beyond)
-  claim every link, marked in is_bridge { marked == network.needs_link(held, link) }
+  claim every link, marked in is_bridge { marked == network.is_bridge(held, link) }
   claim every mark, marked in is_beyond { marked == network.rests_on_one_link(held, mark) }
 
   prove every mark in 0..held.size {
@@ -482,7 +488,7 @@ proof fn marks_are_right(
   }
 
   prove every link, ends in network.links {
-    if is_bridge[link] { network.needs_link(held, link) }
+    if is_bridge[link] { network.is_bridge(held, link) }
   } by {
     top = if tree.ways_in[ends.from] == link { ends.from } else { ends.to }
     branch_is_cut_off(tree, network, held, lowest, top, link, top)
