@@ -84,6 +84,8 @@ spec fn Placement.joins_ends(self, link: Link) -> Bool {
 // Returns how far each node has to move, in meters. If that's too far for floats, it moves the
 // guesses and solves again.
 fn Placement.accurate_offsets(edit self, links: [Link]) -> List<F64> {
+  proved require @nodes.size == @guesses.size
+
   offsets = @mesh<F64>(links).offsets()
   if not offsets.any(offset => offset.abs() > largest_accurate_offset) { return offsets }
   @guesses = moved(@guesses, @nodes, offsets)
