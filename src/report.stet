@@ -1,14 +1,16 @@
 // Lays out the results for people to read.
 import printf
-import unicode
 import ./adjustment { Adjustment }
 import ./condition { Condition, Verdict }
 import ./loops { Step }
 import ./network { Network }
 import ./quality { Check, Quality }
 import ./survey { Kilometers, Survey }
+import ./tables { Column, titled_table }
 
 type Millimeters = Decimal(2)
+
+const blank: Text = "(blank)"
 
 // `quality` is none if no tolerance was given.
 pub fn report(
@@ -63,102 +65,92 @@ fn quality_summary(quality: Quality) -> Text {
 }
 
 fn sections_over(survey: Survey, network: Network, quality: Quality) -> Text {
-  rows = quality.worst_first.map(excess => {
-    section = network.links[excess.link].section
-    section_cells(survey, section) + check_cells(excess.check)[..2] + tag_cells(survey, section)
-  })
-
-  titled_table(
-    "Sections over tolerance",
-    ["section", "from", "to"] + check_columns[..2] + ["epoch", "instrument", "observer"],
-    [:left, :left, :left, :right, :right],
-    rows,
-  )
+  sections = quality.worst_first.map(excess => network.links[excess.link].section)
+  checks = quality.worst_first.map(excess => some(excess.check))
+  var columns = section_columns(survey, sections)
+  columns.append([
+    misclosure_column(checks.map(check => check?.misclosure)),
+    allowance_column(checks),
+  ])
+  columns.append(tag_columns(survey, sections))
+  titled_table("Sections over tolerance", columns)
 }
 
 fn heights(survey: Survey, adjustment: Adjustment, quality: Quality?) -> Text {
-  var rows = List<List<Text>>()
-  for mark, adjusted in adjustment.heights {
-    height = adjusted else continue
-    var row: List<Text> = [survey.mark_name(mark), height.text()]
-    if quality is some(found) {
-      row.push(found.height_errors[mark].map(error => error.to_fixed(2)) else "-")
-      if found.is_unchecked[mark] { row.push("unchecked") }
+  marks = positions_where(adjustment.heights, height => height is not none)
+  var notes = marks.map(mark => note("held", adjustment.network.is_benchmark(mark)))
+  var columns: List<Column> = [
+    mark_column("mark", survey, marks),
+    Column.right("height (m)", adjustment.heights.filter_map(height => height?.text())),
+  ]
+
+  if quality is some(found) {
+    errors = marks.map(mark => found.height_errors[mark]?.to_fixed(2) else "-")
+    columns.push(Column.right("error (mm)", errors))
+    for row, mark in marks {
+      if found.is_unchecked[mark] { notes[row] = "unchecked" }  // A benchmark never is.
     }
-
-    if adjustment.network.is_benchmark(mark) { row.push("held") }
-    rows.push(row)
   }
 
-  var header: List<Text> = ["mark", "height (m)"], alignments: List<unicode.Align> = [:left, :right]
-  if quality is not none {
-    header.push("error (mm)")
-    alignments.push(:right)
-  }
-
-  titled_table("Adjusted heights", header, alignments, rows)
+  columns.push(Column.left("", notes))
+  titled_table("Adjusted heights", columns)
 }
 
 fn cut_off_groups(survey: Survey, adjustment: Adjustment) -> Text {
-  var rows = List<List<Text>>()
+  var numbers = List<Text>(), marks = List<Size>()
   for index, group in adjustment.cut_off_groups.values() {
-    for mark in group { rows.push(["{index + 1}", survey.mark_name(mark)]) }
+    numbers.grow_by(group.size, "{index + 1}")
+    marks.extend(group)
   }
 
-  titled_table("Cut-off groups", ["group", "mark"], [:right], rows)
+  titled_table("Cut-off groups", [
+    Column.right("group", numbers),
+    mark_column("mark", survey, marks),
+  ])
 }
 
 fn residuals(survey: Survey, adjustment: Adjustment, quality: Quality?) -> Text {
-  var rows = List<List<Text>>()
-  for index, link in adjustment.network.links {
-    residual = Millimeters.units(adjustment.residuals[index].units)
-    var row = section_cells(survey, link.section)
-    row.append([link.difference.text(), kilometers(link.length), residual.text()])
-    if quality is some(found) { row.append(check_cells(found.sections[index])) }
-    if adjustment.heights[link.from] is none { row.push("cut off") }
-    rows.push(row)
+  links = adjustment.network.links
+  millimeters = adjustment.residuals.map(residual => Millimeters.units(residual.units).text())
+  var columns = section_columns(survey, links.map(link => link.section))
+  columns.append([
+    Column.right("observed (m)", links.map(link => link.difference.text())),
+    Column.right("length (km)", links.map(link => kilometers(link.length))),
+    Column.right("residual (mm)", millimeters),
+  ])
+
+  if quality is some(found) {
+    columns.append([
+      misclosure_column(found.sections.map(check => check?.misclosure)),
+      allowance_column(found.sections),
+      check_column(found.sections),
+    ])
   }
 
-  var header: List<Text> = ["section", "from", "to", "observed (m)", "length (km)", "residual (mm)"]
-  var alignments: List<unicode.Align> = [:left, :left, :left, :right, :right, :right]
-  if quality is not none {
-    header.extend(check_columns)
-    alignments.extend(check_alignments)
-  }
-
-  titled_table("Residuals of the used sections", header, alignments, rows)
+  notes = links.map(link => note("cut off", adjustment.heights[link.from] is none))
+  columns.push(Column.left("", notes))
+  titled_table("Residuals of the used sections", columns)
 }
 
 fn misclosures(survey: Survey, adjustment: Adjustment, quality: Quality?) -> Text {
-  var rows = List<List<Text>>()
-  for index, circuit in adjustment.loops {
-    figures: List<Text> = if quality is some(found) {
-      check_cells(found.loops[index])
-    } else {
-      ["{circuit.misclosure}"]
-    }
+  loops = adjustment.loops
+  network = adjustment.network
+  var columns: List<Column> = [
+    Column.right("loop", List.filled_by(loops.size, index => "{index + 1}")),
+    misclosure_column(loops.map(circuit => some(circuit.misclosure))),
+  ]
 
-    length = kilometers(circuit.length(adjustment.network))
-    rows.push(
-      ["{index + 1}"] + figures + [length, route(survey, adjustment.network, circuit.steps)]
-    )
+  if quality is some(found) {
+    checks = found.loops.map(check => some(check))
+    columns.append([allowance_column(checks), check_column(checks)])
   }
 
-  columns = if quality is none { check_columns[..1] } else { check_columns[..] }
-  titled_table(
-    "Loop misclosures",
-    ["loop"] + columns + ["length (km)", "route"],
-    [:right] + check_alignments[..columns.size] + [:right],
-    rows,
-  )
-}
+  columns.append([
+    Column.right("length (km)", loops.map(circuit => kilometers(circuit.length(network)))),
+    Column.left("route", loops.map(circuit => route(survey, network, circuit.steps))),
+  ])
 
-const check_columns: List<Text> = ["misclosure (0.1 mm)", "allowed (0.1 mm)", "check"]
-const check_alignments: List<unicode.Align> = [:right, :right, :left]
-
-fn check_cells(outcome: Check?) -> List<Text> {
-  check = outcome else return ["-", "-", "unchecked"]
-  ["{check.misclosure}", "{check.allowance}", if check.is_over() { "over" } else { "ok" }]
+  titled_table("Loop misclosures", columns)
 }
 
 // Writes a loop as in `A [+s2] B [-s7] A`, where the sign is the one that a difference is given.
@@ -174,40 +166,66 @@ fn route(survey: Survey, network: Network, steps: [Step]) -> Text {
 }
 
 fn undecided_sections(survey: Survey, verdicts: [Verdict]) -> Text {
-  var rows = List<List<Text>>()
-  for section, verdict in verdicts {
-    if verdict is not :undecided { continue }
-    rows.push(section_cells(survey, section) + tag_cells(survey, section))
-  }
-
-  header: List<Text> = ["section", "from", "to", "epoch", "instrument", "observer"]
-  titled_table("Undecided sections", header, [], rows)
+  sections = positions_where(verdicts, verdict => verdict is :undecided)
+  var columns = section_columns(survey, sections)
+  columns.append(tag_columns(survey, sections))
+  titled_table("Undecided sections", columns)
 }
 
-// Returns the names of a section and of its two ends.
-fn section_cells(survey: Survey, section: Size) -> List<Text> {
-  (from, to) = survey.ends_of(section)
-  [survey.section_name(section), survey.mark_name(from), survey.mark_name(to)]
+fn mark_column(heading: Str, survey: Survey, marks: [Size]) -> Column {
+  Column.left(heading, marks.map(mark => "{survey.mark_name(mark)}"))
 }
 
-fn tag_cells(survey: Survey, section: Size) -> List<Text> {
-  tags = survey.sections.by_id.values[section].tags
-  cells = [tags.epoch.map(epoch => epoch.text()), tags.instrument, tags.observer]
-  cells.map(cell => cell else "(blank)")
+// Returns the names of the sections and of their two ends.
+fn section_columns(survey: Survey, sections: [Size]) -> List<Column> {
+  ends = sections.map(section => survey.ends_of(section))
+  [
+    Column.left("section", sections.map(section => "{survey.section_name(section)}")),
+    mark_column("from", survey, ends.map(((from, _)) => from)),
+    mark_column("to", survey, ends.map(((_, to)) => to)),
+  ]
+}
+
+fn tag_columns(survey: Survey, sections: [Size]) -> List<Column> {
+  all = survey.sections.by_id.values
+  [
+    Column.left("epoch", sections.map(at => all[at].tags.epoch?.text() else blank)),
+    Column.left("instrument", sections.map(at => all[at].tags.instrument else blank)),
+    Column.left("observer", sections.map(at => all[at].tags.observer else blank)),
+  ]
+}
+
+fn misclosure_column(tenths: [Int?]) -> Column {
+  Column.right("misclosure (0.1 mm)", tenths.map(figure => figure_cell(figure)))
+}
+
+fn allowance_column(checks: [Check?]) -> Column {
+  Column.right("allowed (0.1 mm)", checks.map(check => figure_cell(check?.allowance)))
+}
+
+fn check_column(checks: [Check?]) -> Column {
+  Column.left("check", checks.map(check => check_cell(check)))
+}
+
+fn check_cell(outcome: Check?) -> Text {
+  check = outcome else return "unchecked"
+  if check.is_over() { "over" } else { "ok" }
+}
+
+fn figure_cell(figure: Int?) -> Text { figure.map(tenths => "{tenths}") else "-" }
+
+fn note(text: Str, applies: Bool) -> Text {
+  if applies { text } else { "" }
 }
 
 // Shows whole meters, and more places only if the length has them.
 fn kilometers(length: Kilometers) -> Text { length.text().trim_suffix("000") }
 
-fn titled_table(
-  title: Str,
-  take header: List<Text>,
-  alignments: [unicode.Align],
-  take rows: List<List<Text>>,
-) -> Text {
-  if rows.is_empty() { return "{title}: none\n" }
-  rows.insert(0, header)
-  var text = "{title}\n"
-  for line in unicode.format_table(rows, alignments).lines() { text.add("  {line}\n") }
-  text
+fn positions_where<T>(items: [T], is_wanted: fn(T) -> Bool) -> List<Size> {
+  var positions = List<Size>()
+  for position, item in items {
+    if is_wanted(item) { positions.push(position) }
+  }
+
+  positions
 }
