@@ -6,18 +6,11 @@ import ./network { Network }
 import ./parts { Parts, order_counts_parts }
 import ./routes { Routes }
 import ./survey { FineMeters, Kilometers, Meters }
-
-// One link of a loop. It's walked forward if that's from its start to its end.
-pub data Step { link: Size, is_forward: Bool }
+import ./walks { Step, is_walk }
+import ./ways { Ways }
 
 // The misclosure is in tenths of a millimeter.
 pub data Loop { steps: List<Step>, misclosure: Int }
-
-// Returns the mark that the step leaves.
-pub fn Step.from(self, network: Network) -> Size {
-  link = network.links[@link]
-  if @is_forward { link.from } else { link.to }
-}
 
 pub fn Loop.length(self, network: Network) -> Kilometers {
   @steps.sum(step => network.links[step.link].length)
@@ -28,7 +21,7 @@ pub fn Loop.length(self, network: Network) -> Kilometers {
 pub spec fn Loop.is_loop_of(self, network: Network) -> Bool {
   is_walk(network, @steps)
     and @steps[@steps.size - 1].to(network) == @steps[0].from(network)
-    and @misclosure == @steps.sum(step => step.rise(network))
+    and @misclosure == @steps.sum(step => rise(step, network))
 }
 
 // Whether the loop never takes a link twice, in either direction, or comes to a mark twice.
@@ -54,30 +47,19 @@ pub spec fn are_independent(loops: [Loop]) -> Bool {
 
 // Whether the signed residuals of the loop's links cancel its misclosure exactly.
 pub spec fn Loop.is_closed_by(self, residuals: [FineMeters]) -> Bool {
-  @steps.sum(step => step.correction(residuals)) == -10 * @misclosure
+  @steps.sum(step => correction(step, residuals)) == -10 * @misclosure
 }
 
 // The signed residual, in hundredths of a millimeter.
-spec fn Step.correction(self, residuals: [FineMeters]) -> Int {
-  residual = residuals.get(@link) else return 0
-  if @is_forward { residual.units } else { -residual.units }
-}
-
-spec fn is_walk(network: Network, steps: [Step]) -> Bool {
-  steps.size > 0
-    and (every step in steps { step.link < network.links.size })
-    and every at in 1..steps.size { steps[at - 1].to(network) == steps[at].from(network) }
-}
-
-spec fn Step.to(self, network: Network) -> Size {
-  link = network.links[@link]
-  if @is_forward { link.to } else { link.from }
+spec fn correction(step: Step, residuals: [FineMeters]) -> Int {
+  residual = residuals.get(step.link) else return 0
+  if step.is_forward { residual.units } else { -residual.units }
 }
 
 // The signed difference, in tenths of a millimeter.
-spec fn Step.rise(self, network: Network) -> Int {
-  link = network.links.get(@link) else return 0
-  if @is_forward { link.difference.units } else { -link.difference.units }
+spec fn rise(step: Step, network: Network) -> Int {
+  link = network.links.get(step.link) else return 0
+  if step.is_forward { link.difference.units } else { -link.difference.units }
 }
 
 // Builds the network up a mark at a time, in the parts' order, where each mark but a root has a
@@ -90,7 +72,8 @@ pub fn find_loops(network: Network, parts: Parts, bridges: Bridges) -> List<Loop
   claim are_independent(result)
   claim result.size == network.links.size - network.mark_count() + parts.count()
 
-  var loops = List<Loop>(), routes = Routes.new(network, bridges)
+  var loops = List<Loop>(), ways = Ways.new(network, bridges)
+  var routes = Routes.new(network.mark_count())
   var has_mark = List.filled(network.mark_count(), false)
   var has_link = List.filled(network.links.size, false)
   for at, mark in parts.order {
@@ -133,10 +116,10 @@ pub fn find_loops(network: Network, parts: Parts, bridges: Bridges) -> List<Loop
       neighbor = network.links[link].other_end(mark)
       if not has_mark[neighbor] { continue }
       if has_mark[mark] {
-        loops.push(close_loop(network, has_link, mark, link, routes.shortest(mark, neighbor)))
+        loops.push(close_loop(network, has_link, mark, link, routes.shortest(ways, mark, neighbor)))
       }
 
-      if not bridges.is_bridge[link] { routes.add_link(link, network.links[link]) }
+      if not bridges.is_bridge[link] { ways.add_link(link) }
       has_link[link] = true
       has_mark[mark] = true
     }
@@ -165,7 +148,7 @@ fn close_loop(
   has_link: [Bool],
   start: Size,
   first_link: Size,
-  route: [Size],
+  route: [Step],
 ) -> Loop {
   proved require first_link < network.links.size and network.links[first_link].touches(start)
   proved require first_link < has_link.size and not has_link[first_link]
@@ -175,16 +158,16 @@ fn close_loop(
 
   var steps: List<Step> = [step_from(network, start, first_link)]
   var mark = network.links[first_link].other_end(start), reached = Set.of([mark])
-  for link in reverse route {
+  for outward in reverse route {
     // The steps so far lead from the start to `mark`, and repeat nothing.
     invariant is_walk(network, steps) and never_repeats(network, steps)
     invariant steps[0].from(network) == start and steps[steps.size - 1].to(network) == mark
     invariant every at in 1..steps.size { has_link[steps[at].link] }
     invariant every step in steps { reached.has(step.to(network)) }
 
-    step = step_from(network, mark, link)
-    next = network.links[link].other_end(mark)
-    if not has_link[link] or step.from(network) != mark or reached.has(next) {
+    step = outward.reversed()
+    next = step.to(network)
+    if not has_link[step.link] or step.from(network) != mark or reached.has(next) {
       panic("a route follows earlier links, and comes to no mark twice")
     }
 
@@ -202,7 +185,7 @@ fn step_from(network: Network, mark: Size, link: Size) -> Step {
 }
 
 fn misclosure(network: Network, steps: [Step]) -> Int {
-  claim result == steps.sum(step => step.rise(network))
+  claim result == steps.sum(step => rise(step, network))
 
   var total: Meters = 0
   for step in steps {

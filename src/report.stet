@@ -2,11 +2,11 @@
 import printf
 import ./adjustment { Adjustment }
 import ./condition { Condition, Verdict }
-import ./loops { Step }
 import ./network { Network }
 import ./quality { Check, Quality }
 import ./survey { Kilometers, Survey }
 import ./tables { Column, titled_table }
+import ./walks { Step }
 
 type Millimeters = Decimal(2)
 

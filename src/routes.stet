@@ -1,112 +1,34 @@
-// Finds the shortest way around each new loop, as a network is built up a link at a time.
-//
-// A mark that has all its links, and at most two neighbors, is replaced by a way between them. So
-// only junctions are left to search, however long the lines are, even if they're run twice or have
-// spurs. The search goes from both ends, so it seldom has to fan out where many lines meet.
-import ./bridges { Bridges }
-import ./network { Link, Network }
-
-// One link, or the two paths that are at this position in `Routes.joins`.
-type Path = link(Size) | join(Size)
-
-// A way from one mark to another. Its distance is its count of links.
-data Way { distance: Int, first_link: Size, path: Path }
-
-fn Way.is_better_than(self, other: Way) -> Bool {
-  (@distance, @first_link) < (other.distance, other.first_link)
-}
+// Finds the shortest way around each new loop. The search goes from both ends, so it seldom has to
+// fan out where many lines meet.
+import ./walks { Step }
+import ./ways { Way, Ways }
 
 pub type Routes {
-  links_to_come: List<Size>,   // for each mark, how many of its links haven't been added
-  ways: List<Map<Size, Way>>,  // for each mark, its best way to each neighbor
-  joins: List<(Path, Path)> = [],
   outward: Search,  // from a route's start
   inward: Search,   // from its goal
 }
 
-// A bridge is in no loop, so it's never added.
-pub fn Routes.new(network: Network, bridges: Bridges) -> Routes {
-  Routes {
-    links_to_come: network.links_at.map(links => links.count(link => not bridges.is_bridge[link])),
-    ways: List.filled(network.mark_count(), Map<Size, Way>()),
-    outward: Search.new(network.mark_count()),
-    inward: Search.new(network.mark_count()),
-  }
+pub fn Routes.new(mark_count: Size) -> Routes {
+  Routes { outward: Search.new(mark_count), inward: Search.new(mark_count) }
 }
 
-pub fn Routes.add_link(edit self, index: Size, link: Link) {
-  for mark in [link.from, link.to] {
-    @add_way(mark, link.other_end(mark), Way { distance: 1, first_link: index, path: :link(index) })
-    @links_to_come[mark] -= 1
-  }
-
-  var changed: List<Size> = [link.from, link.to]
-  while changed.pop() is some(mark) {
-    if @links_to_come[mark] > 0 or @ways[mark].size > 2 { continue }
-    for neighbor, _ in @ways[mark] { changed.push(neighbor) }
-    @bypass(mark)
-  }
-}
-
-fn Routes.add_way(edit self, from: Size, to: Size, way: Way) {
-  edit best = @ways[from].get_or_insert(to, way)
-  if way.is_better_than(best) { best = way }
-}
-
-// Takes the mark out, and joins its neighbors by the ways that led through it.
-fn Routes.bypass(edit self, mark: Size) {
-  ways_out = replace(edit @ways[mark], Map())
-  for from, _ in ways_out {
-    way_in = @ways[from].swap_remove(mark) else panic("a way has one that leads back")
-    for to, way_out in ways_out {
-      if to == from { continue }
-      distance = way_in.distance + way_out.distance
-      @add_way(from, to, Way { ..way_in, distance, path: :join(@joins.size) })
-      @joins.push((way_in.path, way_out.path))
-    }
-  }
-}
-
-// Returns the fewest links that lead from `start` to `goal`, which both have links to come. Where
+// Returns the fewest steps that lead from `start` to `goal`, which both have links to come. Where
 // two such routes part, it takes the earlier link.
-pub fn Routes.shortest(edit self, start: Size, goal: Size) -> List<Size> {
-  @search(start, goal)
-  var links = List<Size>(), mark = start
+pub fn Routes.shortest(edit self, ways: Ways, start: Size, goal: Size) -> List<Step> {
+  @search(ways, start, goal)
+  var steps = List<Step>(), mark = start
   while mark != goal {
-    (next, way) = @best_way(mark) else panic("the marks added to a part are connected")
-    @add_links_of(way.path, edit links)
+    (next, way) = @inward.best_way(ways, mark) else panic("the marks added to a part are connected")
+    ways.add_steps_of(way.path, edit steps)
     mark = next
   }
 
-  links
-}
-
-fn Routes.add_links_of(self, path: Path, edit links: List<Size>) {
-  var waiting: List<Path> = [path]
-  while waiting.pop() is some(part) {
-    match part {
-      :link(link) => links.push(link)
-      :join(at) => waiting.extend([@joins[at].1, @joins[at].0])
-    }
-  }
-}
-
-// Returns the best neighbor to go to, among those whose distance to the goal is known, and the way
-// there. That way's distance is all the way to the goal.
-fn Routes.best_way(self, mark: Size) -> (Size, Way)? {
-  var best: (Size, Way)? = none
-  for next, step in @ways[mark] {
-    rest = @inward.distances[next] else continue
-    way = Way { ..step, distance: step.distance + rest }
-    if best is not some((_, known)) or way.is_better_than(known) { best = (next, way) }
-  }
-
-  best
+  steps
 }
 
 // Finds the marks' distances to the goal. They're exact for each mark that's on a shortest route,
 // and may be unknown or too large for any other.
-fn Routes.search(edit self, start: Size, goal: Size) {
+fn Routes.search(edit self, ways: Ways, start: Size, goal: Size) {
   @outward.restart(start)
   @inward.restart(goal)
   var shortest = Int.max_value()
@@ -114,16 +36,16 @@ fn Routes.search(edit self, start: Size, goal: Size) {
       and @inward.queue.peek() is some(far)
       and near.distance + far.distance < shortest {
     // Going on with the side that will then have done less leaves a busy junction until last.
-    if @outward.work + @ways[near.mark].size <= @inward.work + @ways[far.mark].size {
-      @outward.explore(@ways, @inward, edit shortest)
+    if @outward.work + ways.from[near.mark].size <= @inward.work + ways.from[far.mark].size {
+      @outward.explore(ways, @inward, edit shortest)
     } else {
-      @inward.explore(@ways, @outward, edit shortest)
+      @inward.explore(ways, @outward, edit shortest)
     }
   }
 
   // A mark on a shortest route has its distance by now, unless the outward side explored it.
   while @outward.explored.pop() is some(mark) {
-    if @best_way(mark) is some((_, way)) { @inward.reach(mark, way.distance) }
+    if @inward.best_way(ways, mark) is some((_, way)) { @inward.reach(mark, way.distance) }
   }
 }
 
@@ -159,15 +81,28 @@ fn Search.reach(edit self, mark: Size, distance: Int) {
 
 // Follows the ways from the nearest mark that's waiting, and lowers `shortest` wherever one meets
 // the other side.
-fn Search.explore(edit self, ways: [Map<Size, Way>], other_side: Search, edit shortest: Int) {
+fn Search.explore(edit self, ways: Ways, other_side: Search, edit shortest: Int) {
   nearest = @queue.pop((a, b) => a.distance < b.distance) else panic("a mark is waiting")
   if @distances[nearest.mark] != nearest.distance { return }  // A shorter way was found since.
 
   @explored.push(nearest.mark)
-  @work += ways[nearest.mark].size
-  for next, way in ways[nearest.mark] {
+  @work += ways.from[nearest.mark].size
+  for next, way in ways.from[nearest.mark] {
     distance = nearest.distance + way.distance
     @reach(next, distance)
     if other_side.distances[next] is some(rest) { shortest = min(shortest, distance + rest) }
   }
+}
+
+// Returns the best neighbor to go to, among those whose distance to the origin is known, and the
+// way there. That way's distance is all the way to the origin.
+fn Search.best_way(self, ways: Ways, mark: Size) -> (Size, Way)? {
+  var best: (Size, Way)? = none
+  for next, leg in ways.from[mark] {
+    rest = @distances[next] else continue
+    way = Way { ..leg, distance: leg.distance + rest }
+    if best is not some((_, known)) or way.is_better_than(known) { best = (next, way) }
+  }
+
+  best
 }

@@ -28,7 +28,7 @@ proof fn walk_climbs_between_levels(
   steps: [Step],
 ) {
   require network.has_residuals(levels, residuals), is_walk(network, steps)
-  claim 10 * steps.sum(step => step.rise(network)) + steps.sum(step => step.correction(residuals))
+  claim 10 * steps.sum(step => rise(step, network)) + steps.sum(step => correction(step, residuals))
     == levels[steps[steps.size - 1].to(network)].units - levels[steps[0].from(network)].units
   decreases steps.size
 
