@@ -67,7 +67,7 @@ spec fn rise(step: Step, network: Network) -> Int {
 // fewest links. So the loops are small, and each has a link that's in none before it.
 pub fn find_loops(network: Network, parts: Parts, bridges: Bridges) -> List<Loop> {
   proved require parts.divides(network) and parts.orders_every_mark()
-  proved require parts.goes_outward(network)
+  proved require parts.goes_outward(network) and bridges.is_bridge.size == network.links.size
   claim every circuit in result { circuit.is_loop_of(network) and circuit.is_simple(network) }
   claim are_independent(result)
   claim result.size == network.links.size - network.mark_count() + parts.count()
@@ -87,6 +87,7 @@ pub fn find_loops(network: Network, parts: Parts, bridges: Bridges) -> List<Loop
     }
 
     invariant are_independent(loops) and stay_within(loops, has_link)
+    invariant keeps_up(ways, network, bridges, has_link)
 
     // Each mark but a root takes one link to join its part, and every other link closes a loop.
     invariant has_link.count_of(true)
@@ -107,6 +108,7 @@ pub fn find_loops(network: Network, parts: Parts, bridges: Bridges) -> List<Loop
       }
 
       invariant are_independent(loops) and stay_within(loops, has_link)
+      invariant keeps_up(ways, network, bridges, has_link)
       invariant has_link.count_of(true) == loops.size + tree_links + Int(has_mark[mark])
       invariant has_mark[mark] == any done in network.links_at[mark][..position] {
         had_mark[network.links[done].other_end(mark)]

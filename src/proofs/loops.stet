@@ -7,6 +7,17 @@ spec fn stay_within(loops: [Loop], has_link: [Bool]) -> Bool {
   }
 }
 
+// Whether the ways have been given just the links in `has_link`, apart from the bridges.
+spec fn keeps_up(ways: Ways, network: Network, bridges: Bridges, has_link: [Bool]) -> Bool {
+  identical(ways.network, network)
+    and bridges.is_bridge.size == ways.statuses.size
+    and has_link.size == ways.statuses.size
+    and every link, status in ways.statuses {
+      (status is :bridge) == bridges.is_bridge[link]
+        and (status is :bridge or (status is :added) == has_link[link])
+    }
+}
+
 // Residuals that come from one set of levels close every loop, since the levels cancel around it.
 pub proof fn levels_close_loops(network: Network, levels: [FineMeters], residuals: [FineMeters]) {
   require network.has_residuals(levels, residuals)
