@@ -138,8 +138,9 @@ These are **proved** of the results, whenever the adjustment finishes:
 - A benchmark keeps its height.
 - Where a section's marks have heights, its difference plus its residual is exactly the difference of those heights.
 - A section that nothing checks has a residual of exactly 0, in a cut-off group too. Those are the sections that a tolerance calls unchecked.
+- Each listed loop follows used sections back to its start, without repeating a section or a mark, and has a section that's in none before it.
 - Each listed loop's misclosure is the sum of its sections' signed differences.
-- The number of listed loops is the used sections, minus the marks, plus the connected parts. That's as many as can be independent.
+- The number of listed loops is the used sections, minus the marks, plus the connected parts. That's as many as can be independent, so any other loop is a combination of them.
 - The residuals cancel the misclosure of every loop exactly, in a cut-off group too, and even of a loop that isn't listed.
 
 This is **proved** of the warnings:
@@ -151,15 +152,14 @@ These are **proved** of a tolerance, whenever the checking finishes:
 - A listed loop or a checked section is over exactly when the size of its misclosure exceeds its allowance, in whole tenths of a millimeter. Working out the allowances and the sections' misclosures is only tested.
 - Each section that's over is listed once, with its own figures, and no other is. The list is worst first, by how many times over its allowance each is. The order of ties is only tested.
 
-These are **checked on every run**, and it's proved that no result skips the checks:
-- Each listed loop follows used sections back to its start, without repeating a section or a mark, and has a section that's in none before it. So any other loop is a combination of them. It's proved that a loop which passes the check is like that. If one didn't pass, the program would stop with exit code 101 and print no report.
+This is **checked on every run**, and it's proved that no result skips the check:
 - The residuals meet the conditions for least squares. At each mark that isn't a benchmark, even a cut-off one, the weighted mean of the signed residuals is within 0.0101 mm of zero. If it isn't, the program stops with exit code 101 and prints no report. The check itself is only tested. It looks at one mark at a time, so it can miss an error that builds up slowly along a line, or that moves marks together which much shorter sections join.
 
 These are **only tested**:
 - What a condition means. Drawn conditions, with every operator and with tags that may be blank, are compared with a plain account of true, false and undecided.
 - Which comparisons are checked for a warning, and the warnings' words and order. They're compared with a plain account too, on drawn conditions and sections.
 - That each height is the least-squares solution, rounded to 0.01 mm. Surveys of up to 12 marks are compared with an exact solver, over the whole range of lengths, heights and differences. There's also a line of 10,000 sections, a spur of 170,000 with loops at its end, and a network of 100,000 marks.
-- That the loops are small, and are found quickly. On drawn networks they're compared with those of a plain search for the fewest sections, and surveys of 200,000 sections with many lines from one mark are timed.
+- That the search for each loop finds one, that it's small, and that it's found quickly. On drawn networks the loops are compared with those of a plain search for the fewest sections, and surveys of 200,000 sections with many lines from one mark are timed.
 - The figures that a tolerance adds. For surveys of up to 12 marks, over the whole range of lengths, an exact solver adjusts again without each section, and gives the equivalent lengths and the errors. There's also a line and a network of 200,000 sections each.
 - That a tolerance changes nothing else in the report. The adjustment is never given it, and drawn files are run with it and without.
 - That the whole report is the same whichever of its marks' names a row uses, and the same as with no former names. Drawn files are run each way, with a tolerance and without, and so is the network of 100,000 marks, without one.

@@ -6,7 +6,7 @@ import ./network { Network }
 import ./parts { Parts, order_counts_parts }
 import ./routes { Routes }
 import ./survey { FineMeters, Kilometers, Meters }
-import ./walks { Step, is_walk }
+import ./walks { Step, is_route, is_walk }
 import ./ways { Ways }
 
 // The misclosure is in tenths of a millimeter.
@@ -87,7 +87,7 @@ pub fn find_loops(network: Network, parts: Parts, bridges: Bridges) -> List<Loop
     }
 
     invariant are_independent(loops) and stay_within(loops, has_link)
-    invariant keeps_up(ways, network, bridges, has_link)
+    invariant keeps_up(ways, network, bridges, has_link) and routes.fits(ways)
 
     // Each mark but a root takes one link to join its part, and every other link closes a loop.
     invariant has_link.count_of(true)
@@ -108,7 +108,7 @@ pub fn find_loops(network: Network, parts: Parts, bridges: Bridges) -> List<Loop
       }
 
       invariant are_independent(loops) and stay_within(loops, has_link)
-      invariant keeps_up(ways, network, bridges, has_link)
+      invariant keeps_up(ways, network, bridges, has_link) and routes.fits(ways)
       invariant has_link.count_of(true) == loops.size + tree_links + Int(has_mark[mark])
       invariant has_mark[mark] == any done in network.links_at[mark][..position] {
         had_mark[network.links[done].other_end(mark)]
@@ -118,7 +118,9 @@ pub fn find_loops(network: Network, parts: Parts, bridges: Bridges) -> List<Loop
       neighbor = network.links[link].other_end(mark)
       if not has_mark[neighbor] { continue }
       if has_mark[mark] {
-        loops.push(close_loop(network, has_link, mark, link, routes.shortest(ways, mark, neighbor)))
+        route = routes.shortest(ways, mark, neighbor)
+        prove every step in route { step.link < has_link.size and has_link[step.link] }
+        loops.push(close_loop(network, mark, link, route))
       }
 
       if not bridges.is_bridge[link] { ways.add_link(link) }
@@ -144,41 +146,24 @@ pub fn find_loops(network: Network, parts: Parts, bridges: Bridges) -> List<Loop
 }
 
 // Returns the loop that leaves `start` by `first_link`, and comes back along `route`, which leads
-// there from `start`. The search for routes isn't proved, so each of its steps is checked here.
-fn close_loop(
-  network: Network,
-  has_link: [Bool],
-  start: Size,
-  first_link: Size,
-  route: [Step],
-) -> Loop {
+// there from `start` by other links.
+fn close_loop(network: Network, start: Size, first_link: Size, route: [Step]) -> Loop {
   proved require first_link < network.links.size and network.links[first_link].touches(start)
-  proved require first_link < has_link.size and not has_link[first_link]
+  proved require is_route(network, route, start, network.links[first_link].other_end(start))
+  proved require every step in route { step.link != first_link }
   claim result.is_loop_of(network) and result.is_simple(network)
-  claim result.steps[0].link == first_link
-  claim every at in 1..result.steps.size { has_link[result.steps[at].link] }
+  claim result.steps.size == route.size + 1 and result.steps[0].link == first_link
+  claim every at in 1..result.steps.size { result.steps[at].link == route[route.size - at].link }
 
-  var steps: List<Step> = [step_from(network, start, first_link)]
-  var mark = network.links[first_link].other_end(start), reached = Set.of([mark])
-  for outward in reverse route {
-    // The steps so far lead from the start to `mark`, and repeat nothing.
-    invariant is_walk(network, steps) and never_repeats(network, steps)
-    invariant steps[0].from(network) == start and steps[steps.size - 1].to(network) == mark
-    invariant every at in 1..steps.size { has_link[steps[at].link] }
-    invariant every step in steps { reached.has(step.to(network)) }
+  first = step_from(network, start, first_link)
+  steps = List.filled_by(route.size + 1, at => if at == 0 {
+    first
+  } else {
+    route[route.size - at].reversed()
+  })
 
-    step = outward.reversed()
-    next = step.to(network)
-    if not has_link[step.link] or step.from(network) != mark or reached.has(next) {
-      panic("a route follows earlier links, and comes to no mark twice")
-    }
-
-    steps.push(step)
-    reached.add(next)
-    mark = next
-  }
-
-  if mark != start { panic("a route closes its loop") }
+  prove is_walk(network, steps)
+  prove never_repeats(network, steps)
   Loop { steps, misclosure: misclosure(network, steps) }
 }
 
