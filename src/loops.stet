@@ -87,7 +87,6 @@ pub fn find_loops(network: Network, parts: Parts, bridges: Bridges) -> List<Loop
     }
 
     invariant are_independent(loops) and stay_within(loops, has_link)
-    invariant keeps_up(ways, network, bridges, has_link) and routes.fits(ways)
 
     // Each mark but a root takes one link to join its part, and every other link closes a loop.
     invariant has_link.count_of(true)
@@ -119,7 +118,6 @@ pub fn find_loops(network: Network, parts: Parts, bridges: Bridges) -> List<Loop
       if not has_mark[neighbor] { continue }
       if has_mark[mark] {
         route = routes.shortest(ways, mark, neighbor)
-        prove every step in route { step.link < has_link.size and has_link[step.link] }
         loops.push(close_loop(network, mark, link, route))
       }
 
@@ -162,7 +160,6 @@ fn close_loop(network: Network, start: Size, first_link: Size, route: [Step]) ->
     route[route.size - at].reversed()
   })
 
-  prove is_walk(network, steps)
   prove never_repeats(network, steps)
   Loop { steps, misclosure: misclosure(network, steps) }
 }

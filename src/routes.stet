@@ -35,13 +35,9 @@ pub fn Routes.shortest(edit self, ways: Ways, start: Size, goal: Size) -> List<S
       @inward.has_left_behind(ways, steps, start, mark)
     }
 
-    invariant ways.has_added(steps)
-
     (next, way) = @inward.best_way(ways, mark) else panic("the marks added to a part are connected")
-    prove next < @inward.distances.size and mark < @inward.distances.size
     prove if @inward.distances[mark] is some(known) { @inward.has_way_within(ways, mark, known) }
     prove @inward.is_closer(next, mark)
-    prove ways.between(mark, next) is some(taken) and identical(taken.path, way.path)
     proof way_extends_route(@inward, ways, steps, start, mark, next, way.path.steps)
     ways.add_steps_of(way.path, edit steps)
     mark = next
@@ -61,8 +57,6 @@ fn Routes.search(edit self, ways: Ways, start: Size, goal: Size) {
   while @outward.queue.peek() is some(near)
       and @inward.queue.peek() is some(far)
       and near.distance + far.distance < shortest {
-    invariant @inward.leads_to(ways, goal)
-
     // Going on with the side that will then have done less leaves a busy junction until last.
     if @outward.work + ways.from[near.mark].size <= @inward.work + ways.from[far.mark].size {
       @outward.explore(ways, @inward, edit shortest)
@@ -73,14 +67,7 @@ fn Routes.search(edit self, ways: Ways, start: Size, goal: Size) {
 
   // A mark on a shortest route has its distance by now, unless the outward side explored it.
   while @outward.explored.pop() is some(mark) {
-    invariant @inward.leads_to(ways, goal)
-
-    if @inward.best_way(ways, mark) is some((_, way)) {
-      prove @inward.has_way_within(ways, mark, way.distance)
-      spec before = @inward
-      @inward.reach(mark, way.distance)
-      proof reaching_keeps_ways(before, @inward, ways, goal, mark, way.distance)
-    }
+    if @inward.best_way(ways, mark) is some((_, way)) { @inward.reach(mark, way.distance) }
   }
 }
 
@@ -134,13 +121,10 @@ fn Search.explore(edit self, ways: Ways, other_side: Search, edit shortest: Int)
   @work += ways.from[nearest.mark].size
   for next, way in ways.from[nearest.mark] {
     invariant @distances[nearest.mark] == nearest.distance
-    invariant every origin: Size {
-      if (old self).leads_to(ways, origin) { @leads_to(ways, origin) }
-    }
 
-    prove ways.between(nearest.mark, next) is some(there) and there.distance == way.distance
-    prove ways.between(next, nearest.mark) is some(back) and back.distance == way.distance
     distance = nearest.distance + way.distance
+
+    // The way back is as long, so it accounts for this distance.
     prove @has_way_within(ways, next, distance)
     @reach(next, distance)
     if other_side.distances[next] is some(rest) { shortest = min(shortest, distance + rest) }

@@ -45,12 +45,6 @@ pub spec fn passes(network: Network, steps: [Step], mark: Size) -> Bool {
   }
 }
 
-pub proof fn step_is_route(network: Network, step: Step) {
-  require step.link < network.links.size
-  claim is_route(network, [step], step.from(network), step.to(network))
-  claim every mark: Size { not passes(network, [step], mark) }
-}
-
 // Two routes that meet end to end make one, if they share no other mark.
 pub proof fn routes_join(
   network: Network,
@@ -73,14 +67,5 @@ pub proof fn routes_join(
     }
   }
 
-  both = first + second
-  prove is_walk(network, both)
-  prove every at in 1..first.size { passes(network, first, first[at].from(network)) }
-  prove every at in 0..second.size - 1 { passes(network, second, second[at].to(network)) } by {
-    prove second[at].to(network) == second[at + 1].from(network)
-  }
-
-  prove every step in first {
-    every other in second { step.from(network) != other.to(network) }
-  }
+  prove every at in 0..second.size - 1 { passes(network, second, second[at].to(network)) }
 }

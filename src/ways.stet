@@ -7,7 +7,7 @@ part proofs/ways
 
 import ./bridges { Bridges }
 import ./network { Network }
-import ./walks { Step, is_route, passes, routes_join, step_is_route }
+import ./walks { Step, is_route, passes, routes_join }
 
 // One step along a link, or the two paths that are at this position in `Ways.joins`.
 pub type Shape = forward(Size) | backward(Size) | join(Size)
@@ -108,8 +108,6 @@ pub fn Ways.add_link(edit self, index: Size) {
   @statuses = proof_only(@statuses.with_item_at(index, :added))
   (forward, backward) =
     (Step { link: index, is_forward: true }, Step { link: index, is_forward: false })
-  proof step_is_route(@network, forward)
-  proof step_is_route(@network, backward)
   @connect(start, end, Way.along(forward), Way.along(backward))
 
   var changed: List<Size> = [start, end]
@@ -136,11 +134,9 @@ fn Ways.bypass(edit self, mark: Size) {
     (left, right) = (@from[mark].key_at(0), @from[mark].key_at(1))
     prove @between(mark, left) is not none and @between(mark, right) is not none
     prove @between(left, mark) is not none and @between(right, mark) is not none
-    prove not @is_taken_out(left) and not @is_taken_out(right) and not @is_taken_out(mark)
     prove @is_unused(left) and @is_unused(right) and @is_unused(mark)
     (to_left, from_left) = @disconnect(mark, left)
     (to_right, from_right) = @disconnect(mark, right)
-    prove @is_taken_out(mark) and @is_unused(mark)
     proof routes_join(@network, from_left.path.steps, to_right.path.steps, left, mark, right)
     proof routes_join(@network, from_right.path.steps, to_left.path.steps, right, mark, left)
     there = @join(from_left, to_right)

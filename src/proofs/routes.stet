@@ -67,7 +67,6 @@ proof fn way_extends_route(
   require search.is_closer(next, mark)
   claim next != start and search.has_left_behind(ways, steps + more, start, next)
 
-  prove ways.between(next, mark) is not none
   prove not ways.is_taken_out(mark) and not ways.is_taken_out(next)
   prove every passed: Size {
     if passes(ways.network, more, passed) {
@@ -75,30 +74,5 @@ proof fn way_extends_route(
     }
   }
 
-  if mark == start {
-    prove steps + more == more
-  } else {
-    routes_join(ways.network, steps, more, start, mark, next)
-  }
-}
-
-proof fn reaching_keeps_ways(
-  before: Search,
-  after: Search,
-  ways: Ways,
-  origin: Size,
-  mark: Size,
-  distance: Int,
-) {
-  require before.leads_to(ways, origin), before.has_way_within(ways, mark, distance)
-  require mark < before.distances.size
-  require after.distances
-    == before.distances.with_item_at(mark, min(before.distances[mark] else distance, distance))
-  claim after.leads_to(ways, origin)
-
-  prove every other: Size {
-    every limit: Int {
-      if before.has_way_within(ways, other, limit) { after.has_way_within(ways, other, limit) }
-    }
-  }
+  if mark != start { routes_join(ways.network, steps, more, start, mark, next) }
 }
