@@ -75,7 +75,7 @@ pub fn find_loops(network: Network, parts: Parts, bridges: Bridges) -> List<Loop
   var loops = List<Loop>(), ways = Ways.new(network, bridges)
   var routes = Routes.new(network.mark_count())
   var has_mark = List.filled(network.mark_count(), false)
-  var has_link = List.filled(network.links.size, false)
+  spec var has_link = List.filled(network.links.size, false)
   for at, mark in parts.order {
     invariant every other in 0..has_mark.size {
       has_mark[other] == (parts.order[..at].count_of(other) > 0)
@@ -122,7 +122,7 @@ pub fn find_loops(network: Network, parts: Parts, bridges: Bridges) -> List<Loop
       }
 
       if not bridges.is_bridge[link] { ways.add_link(link) }
-      has_link[link] = true
+      spec has_link[link] = true
       has_mark[mark] = true
     }
 
@@ -154,10 +154,8 @@ fn close_loop(network: Network, start: Size, first_link: Size, route: [Step]) ->
   claim every at in 1..result.steps.size { result.steps[at].link == route[route.size - at].link }
 
   first = step_from(network, start, first_link)
-  steps = List.filled_by(route.size + 1, at => if at == 0 {
-    first
-  } else {
-    route[route.size - at].reversed()
+  steps = List.filled_by(route.size + 1, at => {
+    if at == 0 { first } else { route[route.size - at].reversed() }
   })
 
   prove never_repeats(network, steps)

@@ -10,7 +10,7 @@ pub fn Step.from(self, network: Network) -> Size {
   if @is_forward { link.from } else { link.to }
 }
 
-pub fn Step.to(self, network: Network) -> Size {
+pub spec fn Step.to(self, network: Network) -> Size {
   link = network.links[@link]
   if @is_forward { link.to } else { link.from }
 }

@@ -15,6 +15,7 @@ pub type Shape = forward(Size) | backward(Size) | join(Size)
 // The steps are what the shape stands for. Only proofs keep them.
 pub data Path { shape: Shape, steps: ProofOnly<List<Step>> }
 
+// Where a link stands, which only proofs keep.
 pub type Status = bridge | to_come | added
 
 // A way from one mark to another. Its distance is its count of links.
@@ -145,7 +146,7 @@ fn Ways.bypass(edit self, mark: Size) {
     @connect(left, right, there, back)
   }
 
-  @from[mark].shrink_to_fit()
+  @from[mark].shrink_to_fit()  // It's empty now, so this frees its memory.
 }
 
 // Adds a way in each direction, unless there's a better one already.
@@ -172,6 +173,7 @@ fn keep_better(edit ways: Map<Size, Way>, neighbor: Size, way: Way) {
 
 // Removes and returns the way from `start` to `end`, and the way back.
 fn Ways.disconnect(edit self, start: Size, end: Size) -> (Way, Way) {
+  proved require @between(start, end) is not none
   claim @has_same_links(old self) and identical(@joins, old @joins)
   claim identical((old self).between(start, end), some(result.0))
   claim identical((old self).between(end, start), some(result.1))
@@ -186,7 +188,7 @@ fn Ways.disconnect(edit self, start: Size, end: Size) -> (Way, Way) {
     }
   }
 
-  // The marks that the two ways pass are set free, and any that were free stay so.
+  // No way is left that passes these ways' marks, and no mark is brought back into use.
   claim every mark: Size {
     if passes(@network, result.0.path.steps, mark) or passes(@network, result.1.path.steps, mark) {
       (old self).is_taken_out(mark) and not (old self).is_unused(mark) and @is_unused(mark)
