@@ -116,8 +116,8 @@ Add `--tolerance K` to ask whether the heights can be trusted. K is in mm per ro
 - A tolerance's figures are worked out to about 30 digits, and rounded to the nearest from the first 15. That's enough for lengths from 1 m to 100 km. Far outside that range, a very short section's misclosure can be off: by 0.3 mm in a loop of a million sections, with lengths from 1 mm to 100,000 km and differences of 100,000 m.
 
 ### Size and speed
-- A network of a million marks, in lines between 10,000 junctions, takes about 7 seconds and 1.1 GB. 200,000 sections in 2,000 lines from one mark take about a second. Dense meshes are slower: a full grid of 100,000 marks takes 16 seconds, and 5,000 marks joined at random by 15,000 sections take a minute. So can marks that each have tens of thousands of sections in loops.
-- With a tolerance, 200,000 sections in lines between 10,000 junctions take about 2 seconds, and a million take 9 seconds and 1.4 GB. A full grid takes about four times as long as without one.
+- A network of a million marks, in lines between 10,000 junctions, takes about 7 seconds and 1.2 GB. 200,000 sections in 2,000 lines from one mark take about a second. Dense meshes are slower: a full grid of 100,000 marks takes 16 seconds, and 5,000 marks joined at random by 15,000 sections take a minute. So can marks that each have tens of thousands of sections in loops.
+- With a tolerance, 200,000 sections in lines between 10,000 junctions take about 2 seconds, and a million take 9 seconds and 1.5 GB. A full grid takes about four times as long as without one.
 
 ## What's proved, and what's tested
 A rule that's proved holds for every input, and one that's tested holds for the inputs that were tried. No proof covers reading the files, the arithmetic that finds the heights, or printing the report. Those are tested.
